@@ -1,0 +1,18 @@
+# Notes
+
+## Open questions
+- SPEC.md doesn't say whether a shell has thickness. Here it's one sheet, so a jeweler has to thicken
+  it in a modeling program before printing it.
+- SPEC.md doesn't say what happens if the opening reaches past the point that it turns about, where
+  its rim would have to grow backward. Here that part is pressed flat just short of the point, and
+  becomes the pillar that a snail has down its middle.
+
+## Rules that must always hold
+1. Growing further never changes a vertex, a color or a face that's already there.
+2. The mesh for an age is the same however I got there: at once, bit by bit, or looking back later.
+3. Every face records the step that made it, and uses only vertices that existed by then.
+4. Where turns overlap, the older surface stays, and no newer face lies inside it.
+5. Nothing else is trimmed, so the shell has no holes.
+6. Pigment comes only from where I put it. Spreading neither makes nor loses any, and fading never
+   adds any.
+7. A recipe that can't be grown is refused with a reason. I never get a mesh with broken numbers.
