@@ -1,0 +1,172 @@
+// The outline that a shell grows from.
+
+import math { tau }
+import vectors { vec2 }
+import ./numbers { Positive, max_coordinate }
+
+// In a drawing, x points away from the middle of the coil and y points up.
+pub type Point = vectors.Vec2<F64>
+
+// How many points to put around the rim.
+pub type Detail = Int where it >= 3
+
+pub type BadOpening = out_of_range | no_area | crosses_itself
+
+BadOpening is Shown {
+  fn text(self) -> Text {
+    match self {
+      :out_of_range => "a coordinate of the opening isn't a number between -1e30 and 1e30"
+      :no_area => "the opening encloses no area"
+      :crosses_itself => "the opening's outline crosses or touches itself"
+    }
+  }
+}
+
+// A closed outline that doesn't cross itself, with the middle of its bounding box at the origin.
+// The points keep the order in which they were drawn.
+pub type Opening { pub readonly points: List<Point> } where points.size >= 3
+
+const default_detail = 96
+
+// Anything smaller is under 1e-30 across, and its faces' areas couldn't be squared.
+const min_area = 1e-60
+
+// Joins the corners with straight lines, which are divided so that the rim has at least `detail`
+// points. Every corner is kept.
+pub fn Opening.polygon(corners: [Point], detail: Detail = default_detail) -> Opening
+    fails BadOpening {
+  outline = checked_outline(corners)
+  spacing = perimeter(outline) / F64(detail)
+  var points = List<Point>()
+  for i, from in outline {
+    to = outline[(i + 1) % outline.size]
+    parts = ((to - from).length() / spacing).ceil().to_int() else panic("no side outruns the rim")
+    points.push(from)
+    for part in 1..parts { points.push(from.mix(to, F64(part) / F64(parts))) }
+  }
+
+  centered(points)
+}
+
+// Rounds off the corners of a rough drawing, and spaces `detail` points evenly around the curve.
+pub fn Opening.rounded(corners: [Point], detail: Detail = default_detail) -> Opening
+    fails BadOpening {
+  var curve = checked_outline(corners)
+  while curve.size < 4 * detail { curve = subdivided(curve) }
+  centered(checked_outline(evenly_spaced(curve, detail)))
+}
+
+// The rim starts at the outermost point, and goes over the top first.
+pub fn Opening.ellipse(
+  width: Positive,
+  height: Positive,
+  detail: Detail = default_detail,
+) -> Opening fails BadOpening {
+  centered(checked_outline(List.filled_by(detail, i => {
+    angle = tau * F64(i) / F64(detail)
+    vec2(width * angle.cos(), height * angle.sin()) / 2
+  })))
+}
+
+pub fn Opening.is_clockwise(self) -> Bool { signed_area(@points) < 0.0 }
+
+// Returns the radius if the opening is a circle, and about the width if it's a slit.
+pub fn Opening.girth(self) -> F64 { 2.0 * signed_area(@points).abs() / perimeter(@points) }
+
+// Drops repeated points, such as a last one that closes the outline, and refuses an outline that
+// has no clear inside.
+fn checked_outline(drawn: [Point]) -> List<Point> fails BadOpening {
+  if not drawn.all(p => p.x.abs() <= max_coordinate and p.y.abs() <= max_coordinate) {
+    fail :out_of_range
+  }
+
+  var points = copy drawn
+  points.dedup()
+  if points.size > 1 and points.first() == points.last() { _ = points.pop() }
+  if points.size < 3 { fail :no_area }
+  if crosses_itself(points) { fail :crosses_itself }
+  if signed_area(points).abs() < min_area { fail :no_area }
+  points
+}
+
+fn centered(points: [Point]) -> Opening {
+  require points.size >= 3
+
+  var low = points[0], high = points[0]
+  for point in points { (low, high) = (low.min(point), high.max(point)) }
+  middle = low.mix(high, 0.5)
+  Opening { points: points.map(point => point - middle) }
+}
+
+fn crosses_itself(points: [Point]) -> Bool {
+  for i in 0..points.size {
+    // Neighboring sides share a corner, and the last side is a neighbor of the first.
+    for j in i + 2..if i == 0 { points.size - 1 } else { points.size } {
+      if sides_meet(points[i], points[i + 1], points[j], points[(j + 1) % points.size]) {
+        return true
+      }
+    }
+  }
+
+  false
+}
+
+fn sides_meet(a: Point, b: Point, c: Point, d: Point) -> Bool {
+  // Comparing the boxes also tells apart two sides that lie on one line.
+  overlap = a.max(b).min(c.max(d)) - a.min(b).max(c.min(d))
+  overlap.x >= 0.0 and overlap.y >= 0.0 and straddles(a, b, c, d) and straddles(c, d, a, b)
+}
+
+// Whether the side from c to d reaches the line through a and b.
+fn straddles(a: Point, b: Point, c: Point, d: Point) -> Bool {
+  (b - a).cross(c - a).sign() * (b - a).cross(d - a).sign() <= 0.0
+}
+
+// It's positive if the outline runs counterclockwise.
+fn signed_area(points: [Point]) -> F64 {
+  var twice = 0.0
+  for i in 2..points.size {
+    twice += (points[i - 1] - points[0]).cross(points[i] - points[0])
+  }
+
+  twice / 2.0
+}
+
+fn side_length(points: [Point], i: Int) -> F64 {
+  (points[(i + 1) % points.size] - points[i]).length()
+}
+
+fn perimeter(points: [Point]) -> F64 {
+  var total = 0.0
+  for i in 0..points.size { total += side_length(points, i) }
+  total
+}
+
+// Doubles the points, on the way to the cubic B-spline that they control.
+fn subdivided(points: [Point]) -> List<Point> {
+  var finer = List<Point>()
+  for i, point in points {
+    before = points[(i + points.size - 1) % points.size]
+    after = points[(i + 1) % points.size]
+    finer.push((before + point * 6 + after) / 8)
+    finer.push(point.mix(after, 0.5))
+  }
+
+  finer
+}
+
+fn evenly_spaced(curve: [Point], count: Detail) -> List<Point> {
+  spacing = perimeter(curve) / F64(count)
+  var points = List<Point>(), start = 0.0
+  for i, from in curve {
+    length = side_length(curve, i)
+    while points.size < count and F64(points.size) * spacing < start + length {
+      along = (F64(points.size) * spacing - start) / length
+      points.push(from.mix(curve[(i + 1) % curve.size], along))
+    }
+
+    start += length
+  }
+
+  points
+}

@@ -1,0 +1,85 @@
+fn drawing(pairs: [(F64, F64)]) -> List<Point> { pairs.map(((x, y)) => vec2(x, y)) }
+
+fn square() -> List<Point> {
+  drawing([(10.0, 10.0), (12.0, 10.0), (12.0, 12.0), (10.0, 12.0)])
+}
+
+test "a polygon is centered, keeps its corners and has its sides divided" {
+  expect Opening.polygon(square(), 8).points == drawing([
+    (-1.0, -1.0),
+    (0.0, -1.0),
+    (1.0, -1.0),
+    (1.0, 0.0),
+    (1.0, 1.0),
+    (0.0, 1.0),
+    (-1.0, 1.0),
+    (-1.0, 0.0),
+  ])
+}
+
+test "repeated points and a closing point are ignored" {
+  corners = square()
+  drawn = [corners[0], corners[1], corners[1], corners[2], corners[3], corners[0]]
+  expect Opening.polygon(drawn).points == Opening.polygon(corners).points
+}
+
+test "an opening may be drawn in either direction" {
+  expect not Opening.polygon(square()).is_clockwise()
+  expect Opening.polygon(square().reversed()).is_clockwise()
+}
+
+test "many points along one slanted side aren't a crossing" {
+  side = List.filled_by(50, i => vec2(0.1 * F64(i), 0.3 * F64(i)))
+  expect Opening.polygon(side + [vec2(9.0, 0.0)]) succeeds
+}
+
+test "an outline with no clear inside is refused" {
+  expect Opening.polygon([]) fails :no_area
+  expect Opening.rounded(square()[..2]) fails :no_area
+  expect Opening.polygon(drawing([(0.0, 0.0), (1.0, 1.0), (2.0, 2.0)])) fails :no_area
+  expect Opening.ellipse(1e-40, 1e-40) fails :no_area
+
+  bow_tie = drawing([(0.0, 0.0), (2.0, 2.0), (2.0, 0.0), (0.0, 3.0)])
+  pinched = drawing([(0.0, 0.0), (4.0, 0.0), (4.0, 2.0), (2.0, 0.0), (0.0, 2.0)])
+  expect Opening.polygon(each(bow_tie, pinched)) fails :crosses_itself
+}
+
+test "a coordinate that's out of range is refused" {
+  bad = each(F64.nan(), F64.infinity(), -1e31)
+  expect Opening.polygon(square() + [vec2(0.0, bad)]) fails :out_of_range
+  expect Opening.rounded(square() + [vec2(bad, 0.0)]) fails :out_of_range
+}
+
+test "a rounded square has even spacing and no corners, and starts by its first corner" {
+  points = Opening.rounded(square(), 40).points
+  expect points.size == 40
+  expect points[0].x < 0.0 and points[0].x.is_near(points[0].y, 1e-9)
+  for i, point in points {
+    expect 0.9 < point.length() < 0.95
+    expect side_length(points, i).is_near(side_length(points, 0), 1e-3)
+  }
+}
+
+test "an ellipse has its width and height" {
+  points = Opening.ellipse(4.0, 2.0, 4).points
+  for i, expected in drawing([(2.0, 0.0), (0.0, 1.0), (-2.0, 0.0), (0.0, -1.0)]) {
+    expect (points[i] - expected).length() < 1e-12
+  }
+
+  expect Opening.ellipse(6.0, 6.0).girth().is_near(3.0, 0.01)
+}
+
+test "any drawing is refused or gives a finite outline with an area" (
+  drawn: List<Point>,
+  is_rounded: Bool,
+) {
+  opening = (if is_rounded {
+    Opening.rounded(drawn, 12)
+  } else {
+    Opening.polygon(drawn, 12)
+  }) catch _ {
+    return
+  }
+
+  expect opening.points.all(point => point.is_finite()) and opening.girth() >= 0.0
+}
