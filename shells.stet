@@ -2,13 +2,20 @@
 
 pub module
 
+import ./parts/growth
 import ./parts/numbers
 import ./parts/opening
 
 pub type Finite = numbers.Finite
 pub type Positive = numbers.Positive
+pub type Vector = numbers.Vector
 
 pub type Point = opening.Point
 pub type Detail = opening.Detail
 pub type Opening = opening.Opening
 pub type BadOpening = opening.BadOpening
+
+pub type Growth = growth.Growth
+pub type Widening = growth.Widening
+pub type Turn = growth.Turn
+pub type StepsPerTurn = growth.StepsPerTurn

@@ -1,7 +1,12 @@
-// The kinds of number that a recipe is made of. None of them admits a NaN or an infinity.
+// The kinds of number that the other modules share.
+
+import vectors
 
 pub type Finite = F64 where it.is_finite()
 pub type Positive = F64 where it.is_finite() and it > 0.0
+
+// A position or a direction in space, which is right-handed with y up.
+pub type Vector = vectors.Vec3<F64>
 
 // The largest coordinate that a shell may have. It leaves room to convert a mesh to F32 for
 // drawing, and to square an area without overflow.

@@ -68,10 +68,10 @@ pub fn Opening.ellipse(
   })))
 }
 
-pub fn Opening.is_clockwise(self) -> Bool { signed_area(@points) < 0.0 }
+internal fn Opening.is_clockwise(self) -> Bool { signed_area(@points) < 0.0 }
 
 // Returns the radius if the opening is a circle, and about the width if it's a slit.
-pub fn Opening.girth(self) -> F64 { 2.0 * signed_area(@points).abs() / perimeter(@points) }
+internal fn Opening.girth(self) -> F64 { 2.0 * signed_area(@points).abs() / perimeter(@points) }
 
 // Drops repeated points, such as a last one that closes the outline, and refuses an outline that
 // has no clear inside.
