@@ -3,6 +3,7 @@
 pub module
 
 import ./parts/growth
+import ./parts/mesh
 import ./parts/numbers
 import ./parts/opening
 
@@ -19,3 +20,10 @@ pub type Growth = growth.Growth
 pub type Widening = growth.Widening
 pub type Turn = growth.Turn
 pub type StepsPerTurn = growth.StepsPerTurn
+
+pub type Mesh = mesh.Mesh
+pub type Vertex = mesh.Vertex
+pub type Face = mesh.Face
+pub type Corners = mesh.Corners
+pub type Color = mesh.Color
+pub type HexColor = mesh.HexColor

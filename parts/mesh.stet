@@ -1,0 +1,24 @@
+// The triangles that a shell is handed over as.
+
+import ./numbers { Vector }
+
+// An sRGB color.
+pub data Color { red: u8, green: u8, blue: u8 }
+
+// Takes a color as it's written in CSS, such as 0xffeedd.
+pub fn Color.hex(rgb: HexColor) -> Color {
+  Color { red: u8(rgb >> 16), green: u8((rgb >> 8) & 255), blue: u8(rgb & 255) }
+}
+
+pub type HexColor = Int where 0 <= it <= 0xffffff
+
+// The normal has a length of 1, and points out of the shell.
+pub data Vertex { position: Vector, normal: Vector, color: Color }
+
+// Three positions in a mesh's vertices, counterclockwise as seen from outside.
+pub type Corners = [Size; 3]
+
+// A triangle, and the growth step that made it.
+pub data Face { corners: Corners, step: Size }
+
+pub data Mesh { vertices: List<Vertex>, faces: List<Face> }
