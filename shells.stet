@@ -6,6 +6,19 @@ import ./parts/growth
 import ./parts/mesh
 import ./parts/numbers
 import ./parts/opening
+import ./parts/recipe as recipes
+import ./parts/shell
+
+// Returns the mesh of a shell that has grown for `age` steps. To watch one grow, keep a Shell.
+pub fn grow(recipe: Recipe, age: Size) -> Mesh fails CannotGrow {
+  var grown = Shell.new(recipe)
+  grown.grow_to(age)
+  grown.mesh()
+}
+
+pub type Shell = shell.Shell
+pub type Recipe = recipes.Recipe
+pub type CannotGrow = recipes.CannotGrow
 
 pub type Finite = numbers.Finite
 pub type Positive = numbers.Positive

@@ -11,3 +11,10 @@ pub type Vector = vectors.Vec3<F64>
 // The largest coordinate that a shell may have. It leaves room to convert a mesh to F32 for
 // drawing, and to square an area without overflow.
 pub const max_coordinate = 1e30
+
+// Returns the largest coordinate of any of the points, ignoring its sign.
+pub fn reach(points: [Vector]) -> F64 {
+  var largest = 0.0
+  for point in points { largest = max(largest, point.max_abs_component()) }
+  largest
+}

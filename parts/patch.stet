@@ -1,0 +1,34 @@
+// Collects the vertices and triangles that one step adds to the mesh.
+
+import ./band { Band }
+import ./mesh { Corners, Vertex }
+
+internal type Patch {
+  first_number: Size,
+  pub readonly vertices: List<Vertex> = [],
+  pub readonly triangles: List<Corners> = [],
+
+  // Where each of the band's vertices is in the mesh. One is only added once a face uses it.
+  pub readonly numbers: List<Size?>,
+}
+
+internal fn Patch.new(first_number: Size, take numbers: List<Size?>) -> Patch {
+  Patch { first_number, numbers }
+}
+
+internal fn Patch.add_whole(edit self, band: Band, corners: Corners) {
+  [a, b, c] = corners
+  triangle = [@number_of(band, a), @number_of(band, b), @number_of(band, c)]
+  @triangles.push(triangle)
+}
+
+fn Patch.number_of(edit self, band: Band, index: Size) -> Size {
+  number = @numbers[index] else @add_vertex(band.vertices[index])
+  @numbers[index] = number
+  number
+}
+
+fn Patch.add_vertex(edit self, vertex: Vertex) -> Size {
+  @vertices.push(vertex)
+  @first_number + @vertices.size - 1
+}

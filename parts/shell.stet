@@ -1,0 +1,79 @@
+// A shell that grows one ring at a time.
+
+import ./band { Band }
+import ./history { History }
+import ./mesh { Face, Mesh, Vertex }
+import ./patch { Patch }
+import ./recipe { CannotGrow, Recipe }
+
+pub type Shell { history: History, lip: Lip }
+  claim @history.steps() > 0
+
+// The growing edge. It makes each step's faces, and can't reach the ones that are already laid.
+type Lip {
+  recipe: Recipe,
+  rim: List<Vertex>,
+  numbers: List<Size?>,  // Where each vertex of the rim is in the mesh, if a face has used it.
+}
+
+// Starts a shell at age 0, which is a pointed tip that ends in the opening as it was drawn.
+pub fn Shell.new(recipe: Recipe) -> Shell fails CannotGrow {
+  claim if succeeds { result.age() == 0 }
+
+  tip = Vertex { position: recipe.tip(), normal: -recipe.frame_at(0).forward, color: recipe.color }
+  var lip = Lip { recipe, rim: [tip], numbers: [none] }, history = History.new()
+  patch = lip.advance(0, 0)
+  history.add_step(patch.vertices, patch.triangles)
+  Shell { history, lip }
+}
+
+// The number of the latest step.
+pub fn Shell.age(self) -> Size { @history.steps() - 1 }
+
+// Adds one ring. If it fails, the shell is as it was.
+pub fn Shell.grow(edit self) fails CannotGrow {
+  patch = @lip.advance(@history.steps(), @history.vertices.size)
+  @history.add_step(patch.vertices, patch.triangles)
+}
+
+// Grows until the shell is at least that old. If it fails, the shell keeps the steps that worked.
+pub fn Shell.grow_to(edit self, age: Size) fails CannotGrow {
+  while @age() < age { @grow() }
+}
+
+// These two copy nothing, and only ever get longer. So a game need only upload their new ends.
+pub fn Shell.vertices(self) -> [Vertex] { @history.vertices }
+pub fn Shell.faces(self) -> [Face] { @history.faces }
+
+pub fn Shell.mesh(self) -> Mesh { Mesh { vertices: @history.vertices, faces: @history.faces } }
+
+// Returns the mesh as it was at that age, or none if the shell isn't that old yet.
+pub fn Shell.mesh_at(self, age: Size) -> Mesh? { @history.mesh_at(age) }
+
+// Moves on to the rim of `step`, and returns what that adds to a mesh of `vertex_count` vertices.
+fn Lip.advance(edit self, step: Size, vertex_count: Size) -> Patch fails CannotGrow {
+  rim = @next_rim(step)
+  band = Band(@rim, rim, @recipe.is_clockwise())
+  var patch = Patch(vertex_count, @numbers + List<Size?>.filled(rim.size, none))
+  for corners in band.triangles { patch.add_whole(band, corners) }
+  @numbers = copy patch.numbers[@rim.size..]
+  @rim = rim
+  patch
+}
+
+// A normal depends on the rim to come as well as the one before. Looking ahead in the recipe means
+// that it never has to be corrected.
+fn Lip.next_rim(self, step: Size) -> List<Vertex> fails CannotGrow {
+  points = @recipe.rim_at(step)
+  later = @recipe.rim_at(step + 1)
+  forward = @recipe.frame_at(step).forward
+  side = if @recipe.is_clockwise() { -1.0 } else { 1.0 }
+  List.filled_by(points.size, i => {
+    along = points[(i + 1) % points.size] - points[(i + points.size - 1) % points.size]
+    ahead = later[i] - @rim[if step == 0 { 0 } else { i }].position
+
+    // Where the rim is pressed against the pillar, it can double back and have no direction.
+    normal = (along.cross(ahead) * side).normalize() else forward
+    Vertex { position: points[i], normal, color: @recipe.color }
+  })
+}
