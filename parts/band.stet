@@ -1,6 +1,7 @@
 // The surface that one step adds, before any of it is trimmed.
 
-import ./mesh { Corners, Vertex }
+import ./mesh { Color, Corners, Vertex }
+import ./triangle { Triangle, Weights }
 
 // The vertices are those of the rim before the step, and then those of the rim after it. In step 0,
 // the tip stands in for the rim before.
@@ -22,4 +23,23 @@ internal fn Band.new(back: [Vertex], front: [Vertex], is_clockwise: Bool) -> Ban
   }
 
   Band { vertices: back + front, triangles }
+}
+
+internal fn Band.walls(self) -> List<Triangle> { @triangles.map(corners => @wall(corners)) }
+
+// Returns a vertex for a point where a triangle was cut, which looks as the triangle did there.
+internal fn Band.vertex_within(self, corners: Corners, weights: Weights) -> Vertex {
+  (a, b, c) = (@vertices[corners[0]], @vertices[corners[1]], @vertices[corners[2]])
+  normal = a.normal * weights.x + b.normal * weights.y + c.normal * weights.z
+  color = a.color.levels() * weights.x + b.color.levels() * weights.y + c.color.levels() * weights.z
+  Vertex {
+    position: @wall(corners).at(weights),
+    normal: normal.normalize() else a.normal,  // Opposite normals can cancel out.
+    color: Color.nearest(color),
+  }
+}
+
+fn Band.wall(self, corners: Corners) -> Triangle {
+  [a, b, c] = corners
+  Triangle { a: @vertices[a].position, b: @vertices[b].position, c: @vertices[c].position }
 }

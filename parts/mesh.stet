@@ -1,5 +1,6 @@
 // The triangles that a shell is handed over as.
 
+import vectors { vec3 }
 import ./numbers { Vector }
 
 // An sRGB color.
@@ -11,6 +12,15 @@ pub fn Color.hex(rgb: HexColor) -> Color {
 }
 
 pub type HexColor = Int where 0 <= it <= 0xffffff
+
+// Returns the three channels, from 0 to 255, in a form that can be blended.
+internal fn Color.levels(self) -> Vector { vec3(F64(@red), F64(@green), F64(@blue)) }
+
+internal fn Color.nearest(levels: Vector) -> Color {
+  Color { red: channel(levels.x), green: channel(levels.y), blue: channel(levels.z) }
+}
+
+fn channel(level: F64) -> u8 { u8(level.round().to_int_clamped(0, 255)) }
 
 // The normal has a length of 1, and points out of the shell.
 pub data Vertex { position: Vector, normal: Vector, color: Color }

@@ -2,6 +2,7 @@
 
 import ./band { Band }
 import ./mesh { Corners, Vertex }
+import ./triangle { Weights, whole_piece }
 
 internal type Patch {
   first_number: Size,
@@ -20,6 +21,20 @@ internal fn Patch.add_whole(edit self, band: Band, corners: Corners) {
   [a, b, c] = corners
   triangle = [@number_of(band, a), @number_of(band, b), @number_of(band, c)]
   @triangles.push(triangle)
+}
+
+// Adds a convex piece of one of the band's triangles.
+internal fn Patch.add_piece(edit self, band: Band, corners: Corners, piece: [Weights]) {
+  originals = whole_piece()
+  var outline = List<Size>()
+  for weights in piece {
+    outline.push(match originals.find(weights) {
+      some(corner) => @number_of(band, corners[corner])
+      none => @add_vertex(band.vertex_within(corners, weights))
+    })
+  }
+
+  for i in 2..outline.size { @triangles.push([outline[0], outline[i - 1], outline[i]]) }
 }
 
 fn Patch.number_of(edit self, band: Band, index: Size) -> Size {

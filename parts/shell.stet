@@ -3,8 +3,15 @@
 import ./band { Band }
 import ./history { History }
 import ./mesh { Face, Mesh, Vertex }
+import ./numbers { reach }
 import ./patch { Patch }
 import ./recipe { CannotGrow, Recipe }
+import ./solid { Solid }
+import ./triangle { Plane }
+
+// When trimming, points closer than this fraction of the shell's size count as touching. It's far
+// above rounding error, and far below the finest detail that a recipe may have.
+const closeness = 1e-10
 
 pub type Shell { history: History, lip: Lip }
   claim @history.steps() > 0
@@ -12,6 +19,8 @@ pub type Shell { history: History, lip: Lip }
 // The growing edge. It makes each step's faces, and can't reach the ones that are already laid.
 type Lip {
   recipe: Recipe,
+  solid: Solid,
+  plane: Plane,  // The one that the rim lies in.
   rim: List<Vertex>,
   numbers: List<Size?>,  // Where each vertex of the rim is in the mesh, if a face has used it.
 }
@@ -20,8 +29,10 @@ type Lip {
 pub fn Shell.new(recipe: Recipe) -> Shell fails CannotGrow {
   claim if succeeds { result.age() == 0 }
 
-  tip = Vertex { position: recipe.tip(), normal: -recipe.frame_at(0).forward, color: recipe.color }
-  var lip = Lip { recipe, rim: [tip], numbers: [none] }, history = History.new()
+  plane = Plane { point: recipe.tip(), normal: recipe.frame_at(0).forward }
+  tip = Vertex { position: plane.point, normal: -plane.normal, color: recipe.color }
+  var lip = Lip { recipe, solid: Solid(), plane, rim: [tip], numbers: [none] }
+  var history = History.new()
   patch = lip.advance(0, 0)
   history.add_step(patch.vertices, patch.triangles)
   Shell { history, lip }
@@ -54,8 +65,20 @@ pub fn Shell.mesh_at(self, age: Size) -> Mesh? { @history.mesh_at(age) }
 fn Lip.advance(edit self, step: Size, vertex_count: Size) -> Patch fails CannotGrow {
   rim = @next_rim(step)
   band = Band(@rim, rim, @recipe.is_clockwise())
+  walls = band.walls()
+  tolerance = closeness * reach(rim.map(vertex => vertex.position))
   var patch = Patch(vertex_count, @numbers + List<Size?>.filled(rim.size, none))
-  for corners in band.triangles { patch.add_whole(band, corners) }
+  for i, trimmed in @solid.trim(walls, tolerance) {
+    match trimmed {
+      :whole => patch.add_whole(band, band.triangles[i])
+      :pieces(pieces) => for piece in pieces { patch.add_piece(band, band.triangles[i], piece) }
+    }
+  }
+
+  frame = @recipe.frame_at(step)
+  plane = Plane { point: frame.center, normal: frame.forward }
+  @solid.add_slab(@plane, plane, walls)
+  @plane = plane
   @numbers = copy patch.numbers[@rim.size..]
   @rim = rim
   patch

@@ -1,0 +1,105 @@
+// The space that a shell has enclosed so far, and trimming a new triangle against it.
+//
+// The space is a row of slabs, one for each step. A slab is walled by its step's untrimmed band,
+// and ends at the planes of two rims. No rim ever moves backward, so a slab lies wholly between its
+// two planes, and the only boundary that a new triangle can cross is a wall.
+
+import vectors { vec3 }
+import extra/space
+import extra/space/bvh
+import ./numbers { Vector }
+import ./triangle { Piece, Plane, Triangle, middle_of, whole_piece }
+
+type Box = space.Bounds<F64>
+
+// Both planes face the way that the shell grows.
+type Slab { back: Plane, front: Plane, box: Box, walls: List<Triangle>, tree: bvh.Tree }
+
+internal type Solid { slabs: List<Slab> = [] }
+
+// What's left of a triangle. There are no pieces if it's all inside.
+internal type Trimmed = whole | pieces(List<Piece>)
+
+internal fn Solid.new() -> Solid { Solid {} }
+
+internal fn Solid.add_slab(edit self, back: Plane, front: Plane, take walls: List<Triangle>) {
+  tree = bvh.new(walls.map(wall => Box.from_points([wall.a, wall.b, wall.c])))
+  @slabs.push(Slab { back, front, box: tree.bounds(), walls, tree })
+}
+
+// Returns what's left of each triangle outside the solid. A part that lies on the solid's surface
+// goes too, since the older surface is the one that's kept.
+internal fn Solid.trim(self, triangles: [Triangle], tolerance: F64) -> List<Trimmed> {
+  corners = triangles.flat_map(triangle => [triangle.a, triangle.b, triangle.c])
+  box = Box.from_points(corners).expand(tolerance)
+  var nearby = List<Size>()
+  for step, slab in @slabs {
+    if slab.may_overlap(corners, box, tolerance) { nearby.push(step) }
+  }
+
+  var trimmed = List<Trimmed>(), found = List<Int>()
+  for triangle in triangles {
+    trimmed.push(@trim_one(triangle, nearby, tolerance, edit found))
+  }
+
+  trimmed
+}
+
+// `nearby` lists the only slabs that can matter, and `found` is scratch space.
+fn Solid.trim_one(
+  self,
+  triangle: Triangle,
+  nearby: [Size],
+  tolerance: F64,
+  edit found: List<Int>,
+) -> Trimmed {
+  plane = triangle.plane(tolerance) else return :pieces([])
+  corners = [triangle.a, triangle.b, triangle.c]
+  box = Box.from_points(corners).expand(tolerance)
+  steps = nearby.filter(step => @slabs[step].may_overlap(corners, box, tolerance))
+  if steps.is_empty() { return :whole }
+
+  var pieces: List<Piece> = [whole_piece()]
+  for step in steps {
+    slab = @slabs[step]
+    slab.tree.query_box(box, edit found)
+    for wall in found {
+      triangle.cut(plane, slab.walls[wall], tolerance, edit pieces)
+    }
+  }
+
+  // No wall passes through a piece now, so its middle speaks for all of it. If it lies on a wall,
+  // then the solid is just to one side of it.
+  nudge = plane.normal * tolerance
+  var kept = List<Piece>()
+  for piece in pieces {
+    middle = triangle.at(middle_of(piece))
+    if @encloses(middle - nudge, steps, edit found) { continue }
+    if @encloses(middle + nudge, steps, edit found) { continue }
+    kept.push(piece)
+  }
+
+  if kept.size == pieces.size { :whole } else { :pieces(kept) }
+}
+
+fn Solid.encloses(self, point: Vector, steps: [Size], edit found: List<Int>) -> Bool {
+  for step in steps {
+    if @slabs[step].encloses(point, edit found) { return true }
+  }
+
+  false
+}
+
+// Rims stand upright, so a line straight up from a point can only leave a slab through its walls.
+fn Slab.encloses(self, point: Vector, edit found: List<Int>) -> Bool {
+  if not @box.contains_point(point) { return false }
+  @tree.query_box(Box { low: point, high: vec3(point.x, @box.high.y, point.z) }, edit found)
+  found.sum(wall => @walls[wall].crossing_above(point)) != 0
+}
+
+// If this is false, a shape with these corners at most touches one of the slab's ends.
+fn Slab.may_overlap(self, corners: [Vector], box: Box, tolerance: F64) -> Bool {
+  @box.intersects(box)
+    and corners.any(corner => @back.height_of(corner) > tolerance)
+    and corners.any(corner => @front.height_of(corner) < -tolerance)
+}

@@ -1,0 +1,55 @@
+import ../shells { Growth, Opening, Recipe, grow }
+import ./helpers { area_vector, corners_of, rectangle }
+import ./model { judge }
+
+fn snail() -> Recipe {
+  Recipe {
+    opening: Opening.ellipse(2.0, 2.4, 7),
+    growth: Growth.coil(9, widening: 1.7, radius: 1.3, drop: 1.5),
+  }
+}
+
+fn area_of_steps(recipe: Recipe, first: Size, last: Size) -> F64 {
+  mesh = grow(recipe, last)
+  var area = 0.0
+  for face in mesh.faces {
+    if face.step >= first { area += area_vector(corners_of(mesh, face)).length() }
+  }
+
+  area
+}
+
+test "a snail loses just what's inside its older turns" {
+  verdict = judge(
+    Recipe { ..snail(), growth: Growth { ..snail().growth, is_left_handed: each(false, true) } },
+    22,
+  )
+  expect verdict.intruding == 0 and verdict.missing == 0
+  expect verdict.kept > 500 and verdict.trimmed > 50
+}
+
+test "turns that don't touch lose nothing" {
+  recipe = Recipe { ..snail(), growth: Growth.coil(9, widening: 1.1, radius: 2.0, drop: 4.0) }
+  expect grow(recipe, 22).faces.size == 7 + 22 * 14
+}
+
+test "a turn that lies right on an older one adds nothing" {
+  opening = each(Opening.ellipse(2.0, 2.0, 7), Opening.polygon(rectangle(2.0, 2.0), 8))
+  mesh = grow(Recipe { opening, growth: Growth.coil(12, widening: 1.0, radius: 3.0) }, 30)
+  expect mesh.faces.last()?.step == 12
+}
+
+test "a square tube that sinks by a quarter of its height shows just that much more wall" {
+  opening = Opening.polygon(rectangle(2.0, 2.0), 4)
+  recipe = Recipe { opening, growth: Growth.coil(4, widening: 1.0, radius: 3.0, drop: 0.5) }
+
+  // Seen from above it's a square frame, whose walls are 2 and 4 times the root of 2 long.
+  walls = 6.0 * 2.0.sqrt() * 2.0
+  floor = (area_of_steps(recipe, 1, 1) - walls) / 2.0
+  expect area_of_steps(recipe, 6, 6).is_near(walls / 4.0 + floor, 1e-6)
+}
+
+test "trimming leaves no vertex that no face uses" {
+  mesh = grow(snail(), 22)
+  expect Set.of(mesh.faces.flat_map(face => face.corners)).size == mesh.vertices.size
+}
