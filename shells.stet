@@ -7,6 +7,8 @@ import ./parts/mesh
 import ./parts/numbers
 import ./parts/opening
 import ./parts/recipe as recipes
+import ./parts/rhythm
+import ./parts/sculpture
 import ./parts/shell
 
 // Returns the mesh of a shell that has grown for `age` steps. To watch one grow, keep a Shell.
@@ -22,6 +24,8 @@ pub type CannotGrow = recipes.CannotGrow
 
 pub type Finite = numbers.Finite
 pub type Positive = numbers.Positive
+pub type AtLeastOne = numbers.AtLeastOne
+pub type Count = numbers.Count
 pub type Vector = numbers.Vector
 
 pub type Point = opening.Point
@@ -30,9 +34,13 @@ pub type Opening = opening.Opening
 pub type BadOpening = opening.BadOpening
 
 pub type Growth = growth.Growth
-pub type Widening = growth.Widening
 pub type Turn = growth.Turn
 pub type StepsPerTurn = growth.StepsPerTurn
+
+pub type Rhythm = rhythm.Rhythm
+pub type Ribs = sculpture.Ribs
+pub type Spurts = sculpture.Spurts
+pub type Bulge = sculpture.Bulge
 
 pub type Mesh = mesh.Mesh
 pub type Vertex = mesh.Vertex

@@ -1,10 +1,9 @@
 // How the opening widens, turns and advances.
 
 import vectors { vec2, vec3 }
-import ./numbers { Finite, Positive, Vector }
+import ./numbers { AtLeastOne, Finite, Positive, Vector }
 import ./opening { Point }
 
-pub type Widening = F64 where it.is_finite() and it >= 1.0
 pub type Turn = F64 where 0.0 <= it <= max_turn
 pub type StepsPerTurn = Int where it >= 4
 
@@ -14,7 +13,7 @@ pub const max_turn = 90.0
 // What one step does to the opening. Lengths are in the drawing's units, and grow as it widens.
 pub data Growth {
   advance: Positive,             // How far it moves forward.
-  widening: Widening = 1.0,      // What its size is multiplied by.
+  widening: AtLeastOne = 1.0,    // What its size is multiplied by.
   turn: Turn = 0.0,              // Degrees about the vertical, toward the left of the drawing.
   drop: Finite = 0.0,            // How far it moves down.
   twist: Finite = 0.0,           // Degrees counterclockwise in its own plane.
@@ -26,7 +25,7 @@ pub data Growth {
 // turn.
 pub fn Growth.coil(
   steps_per_turn: StepsPerTurn,
-  widening: Widening,
+  widening: AtLeastOne,
   radius: Positive,
   drop: Finite = 0.0,
 ) -> Growth {

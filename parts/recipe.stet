@@ -1,20 +1,28 @@
 // All that decides a shell's form, and where that puts the rim at each step.
 
 import vectors { vec2 }
-import ./growth { Frame, Growth }
+import ./growth { Frame, Growth, max_turn }
 import ./mesh { Color }
 import ./numbers { Vector, max_coordinate, reach }
 import ./opening { Opening }
+import ./sculpture { Ribs, Spurts }
 
-pub data Recipe { opening: Opening, growth: Growth, color: Color = Color.hex(0xf2e8d5) }
+pub data Recipe {
+  opening: Opening,
+  growth: Growth,
+  ribs: List<Ribs> = [],
+  spurts: Spurts? = none,
+  color: Color = Color.hex(0xf2e8d5),
+}
 
-pub type CannotGrow = too_large | too_fine
+pub type CannotGrow = too_large | too_fine | turns_too_fast
 
 CannotGrow is Shown {
   fn text(self) -> Text {
     match self {
       :too_large => "the shell would reach farther than 1e30 from where it started"
       :too_fine => "the opening or its advance is under a ten-millionth of the shell's size"
+      :turns_too_fast => "a spurt would turn the opening more than 90 degrees in one step"
     }
   }
 }
@@ -24,23 +32,40 @@ const finest_detail = 1e-7
 
 // Returns the whole rim at a step, with nothing trimmed. It has a point for each of the opening's.
 pub fn Recipe.rim_at(self, step: Size) -> List<Vector> fails CannotGrow {
-  frame = @frame_at(step)
-  inner_limit = @growth.inner_limit(1.0)
+  pace = @spurts?.pace else 1.0
+  if @growth.turn * pace > max_turn { fail :turns_too_fast }
+
+  time = @time_at(step)
+  frame = @growth.frame_at(time)
+  scale = @scale_at(step)
+  inner_limit = @growth.inner_limit(pace)
   rim = @opening.points.map(drawn => {
-    point = @growth.twisted(drawn, F64(step))
+    point = @growth.twisted(drawn * scale, time)
     frame.place(vec2(max(point.x, inner_limit), point.y))
   })
 
   if not rim.all(point => point.is_finite()) or reach(rim) > max_coordinate { fail :too_large }
-  detail = min(@opening.girth(), @growth.advance) * frame.size
+  detail = min(@opening.girth() * scale, @growth.advance) * frame.size
   if detail < reach(rim) * finest_detail { fail :too_fine }
   rim
 }
 
-internal fn Recipe.frame_at(self, step: Size) -> Frame { @growth.frame_at(F64(step)) }
+internal fn Recipe.frame_at(self, step: Size) -> Frame { @growth.frame_at(@time_at(step)) }
 
 // The point behind the first rim that closes the shell.
 internal fn Recipe.tip(self) -> Vector { @frame_at(0).forward * -@opening.girth() }
 
 // Whether the rim runs clockwise, as seen from in front of the opening.
 internal fn Recipe.is_clockwise(self) -> Bool { @opening.is_clockwise() != @growth.is_left_handed }
+
+// Returns how many steps' worth of growing has been done by the end of this one.
+fn Recipe.time_at(self, step: Size) -> F64 {
+  F64(step) + if @spurts is some(spurts) { spurts.time_gained(step) } else { 0.0 }
+}
+
+// Returns how far ribs and flares enlarge the opening at this step.
+fn Recipe.scale_at(self, step: Size) -> F64 {
+  var scale = if @spurts is some(spurts) { spurts.scale_at(step) } else { 1.0 }
+  for ribs in @ribs { scale *= ribs.scale_at(step) }
+  scale
+}

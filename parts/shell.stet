@@ -25,7 +25,7 @@ type Lip {
   numbers: List<Size?>,  // Where each vertex of the rim is in the mesh, if a face has used it.
 }
 
-// Starts a shell at age 0, which is a pointed tip that ends in the opening as it was drawn.
+// Starts a shell at age 0, which is a pointed tip that ends in the first rim.
 pub fn Shell.new(recipe: Recipe) -> Shell fails CannotGrow {
   claim if succeeds { result.age() == 0 }
 

@@ -1,0 +1,68 @@
+import ../shells { Growth, Opening, Recipe, Rhythm, Ribs, Shell, Spurts }
+import ./model { judge }
+
+// A straight tube of radius 1.
+fn tube() -> Recipe {
+  Recipe { opening: Opening.ellipse(2.0, 2.0, 8), growth: Growth { advance: 1.0 } }
+}
+
+fn snail() -> Recipe {
+  Recipe { ..tube(), growth: Growth.coil(11, widening: 1.6, radius: 1.0, drop: 1.4) }
+}
+
+// Returns how far one point of the rim is from the tube's middle, at each of the first steps.
+fn radii(recipe: Recipe, point: Size, steps: Size) -> List<F64> {
+  var found = List<F64>()
+  for step in 0..steps {
+    found.push(recipe.rim_at(step)[point].xy().length().round_to(9))
+  }
+
+  found
+}
+
+test "ribs swell the whole rim on each beat" {
+  recipe = Recipe {
+    ..tube(),
+    ribs: [Ribs { rhythm: Rhythm { period: 4, lasts: 3, start: 1 }, height: 0.2 }],
+  }
+
+  expect radii(recipe, each(0..8), 7) == [1.0, 1.1, 1.2, 1.1, 1.0, 1.1, 1.2]
+}
+
+test "grooves and ribs combine" {
+  ribs = [
+    Ribs { rhythm: Rhythm { period: 2 }, height: -0.5 },
+    Ribs { rhythm: Rhythm { period: 3 }, height: 0.2 },
+  ]
+  expect radii(Recipe { ..tube(), ribs }, 0, 4) == [0.6, 1.0, 0.5, 1.2]
+}
+
+test "a spurt takes longer steps, flares, and falls back" {
+  spurts = Spurts { rhythm: Rhythm { period: 4, lasts: 2, start: 2 }, pace: 3.0, flare: 0.4 }
+  recipe = Recipe { ..tube(), spurts }
+  expect radii(recipe, 0, 7) == [1.0, 1.0, 1.1, 1.4, 1.0, 1.0, 1.1]
+  for step, z in [0.0, 1.0, 4.0, 7.0, 8.0, 9.0, 12.0] { expect recipe.rim_at(step)[0].z == z }
+}
+
+test "a spurt widens and turns as that many plain steps would" {
+  hurried = Recipe { ..snail(), spurts: Spurts { rhythm: Rhythm { period: 1 }, pace: 2.0 } }
+  expect hurried.rim_at(5)[0] == snail().rim_at(10)[0]
+}
+
+test "a spurt that would turn more than a quarter in one step is refused" {
+  recipe = Recipe { ..snail(), spurts: Spurts { rhythm: Rhythm { period: 9 }, pace: 3.0 } }
+  expect Shell(recipe) fails :turns_too_fast
+}
+
+test "ribs and lips are trimmed, and trim the next turn" {
+  verdict = judge(
+    Recipe {
+      ..snail(),
+      ribs: [Ribs { rhythm: Rhythm { period: 3 }, height: 0.3 }],
+      spurts: Spurts { rhythm: Rhythm { period: 7, lasts: 2, start: 3 }, pace: 2.5, flare: 0.4 },
+    },
+    18,
+  )
+
+  expect verdict.intruding == 0 and verdict.missing == 0 and verdict.trimmed > 50
+}
