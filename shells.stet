@@ -25,6 +25,7 @@ pub type CannotGrow = recipes.CannotGrow
 pub type Finite = numbers.Finite
 pub type Positive = numbers.Positive
 pub type AtLeastOne = numbers.AtLeastOne
+pub type Fraction = numbers.Fraction
 pub type Count = numbers.Count
 pub type Vector = numbers.Vector
 
@@ -39,6 +40,7 @@ pub type StepsPerTurn = growth.StepsPerTurn
 
 pub type Rhythm = rhythm.Rhythm
 pub type Ribs = sculpture.Ribs
+pub type Spines = sculpture.Spines
 pub type Spurts = sculpture.Spurts
 pub type Bulge = sculpture.Bulge
 

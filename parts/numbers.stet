@@ -5,6 +5,7 @@ import vectors
 pub type Finite = F64 where it.is_finite()
 pub type Positive = F64 where it.is_finite() and it > 0.0
 pub type AtLeastOne = F64 where it.is_finite() and it >= 1.0
+pub type Fraction = F64 where 0.0 <= it <= 1.0
 pub type Count = Size where it >= 1
 
 // A position or a direction in space, which is right-handed with y up.

@@ -23,8 +23,10 @@ BadOpening is Shown {
 }
 
 // A closed outline that doesn't cross itself, with the middle of its bounding box at the origin.
-// The points keep the order in which they were drawn.
-pub type Opening { pub readonly points: List<Point> } where points.size >= 3
+// The points keep the order in which they were drawn. Each has a place, which is the fraction of
+// the way around the rim that it is from the first.
+pub type Opening { pub readonly points: List<Point>, pub readonly places: List<F64> }
+  where points.size >= 3 and places.size == points.size
 
 const default_detail = 96
 
@@ -73,6 +75,33 @@ internal fn Opening.is_clockwise(self) -> Bool { signed_area(@points) < 0.0 }
 // Returns the radius if the opening is a circle, and about the width if it's a slit.
 internal fn Opening.girth(self) -> F64 { 2.0 * signed_area(@points).abs() / perimeter(@points) }
 
+// Returns how far a point is from a place, by the shorter way around. That's at most a half.
+internal fn Opening.distance(self, point: Size, place: F64) -> F64 {
+  apart = @places[point] - place
+  (apart - apart.round()).abs()
+}
+
+internal fn Opening.point_nearest(self, place: F64) -> Size {
+  var nearest = 0
+  for point in 1..@points.size {
+    if @distance(point, place) < @distance(nearest, place) { nearest = point }
+  }
+
+  nearest
+}
+
+// Returns the direction that's straight out of the rim at a point. At a corner, it's halfway
+// between those of the two sides.
+internal fn Opening.outward_at(self, point: Size) -> Point {
+  here = @points[point]
+  arriving = (here - @points[(point + @points.size - 1) % @points.size]).normalize_or_zero()
+  leaving = (@points[(point + 1) % @points.size] - here).normalize_or_zero()
+
+  // The sides of a needle-sharp corner cancel out.
+  along = (arriving + leaving).normalize() else return arriving
+  if @is_clockwise() { along.perpendicular() } else { -along.perpendicular() }
+}
+
 // Drops repeated points, such as a last one that closes the outline, and refuses an outline that
 // has no clear inside.
 fn checked_outline(drawn: [Point]) -> List<Point> fails BadOpening {
@@ -95,7 +124,15 @@ fn centered(points: [Point]) -> Opening {
   var low = points[0], high = points[0]
   for point in points { (low, high) = (low.min(point), high.max(point)) }
   middle = low.mix(high, 0.5)
-  Opening { points: points.map(point => point - middle) }
+
+  length = perimeter(points)
+  var places = List<F64>(), covered = 0.0
+  for i in 0..points.size {
+    places.push(covered / length)
+    covered += side_length(points, i)
+  }
+
+  Opening { points: points.map(point => point - middle), places }
 }
 
 fn crosses_itself(points: [Point]) -> Bool {

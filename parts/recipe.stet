@@ -5,12 +5,13 @@ import ./growth { Frame, Growth, max_turn }
 import ./mesh { Color }
 import ./numbers { Vector, max_coordinate, reach }
 import ./opening { Opening }
-import ./sculpture { Ribs, Spurts }
+import ./sculpture { Ribs, Spines, Spurts }
 
 pub data Recipe {
   opening: Opening,
   growth: Growth,
   ribs: List<Ribs> = [],
+  spines: List<Spines> = [],
   spurts: Spurts? = none,
   color: Color = Color.hex(0xf2e8d5),
 }
@@ -38,9 +39,12 @@ pub fn Recipe.rim_at(self, step: Size) -> List<Vector> fails CannotGrow {
   time = @time_at(step)
   frame = @growth.frame_at(time)
   scale = @scale_at(step)
+  var outline = @opening.points.map(point => point * scale)
+  for spines in @spines { spines.push_out(@opening, step, edit outline) }
+
   inner_limit = @growth.inner_limit(pace)
-  rim = @opening.points.map(drawn => {
-    point = @growth.twisted(drawn * scale, time)
+  rim = outline.map(drawn => {
+    point = @growth.twisted(drawn, time)
     frame.place(vec2(max(point.x, inner_limit), point.y))
   })
 

@@ -1,6 +1,7 @@
 // The periodic features that a rim leaves in the surface.
 
-import ./numbers { AtLeastOne }
+import ./numbers { AtLeastOne, Fraction, Positive }
+import ./opening { Opening, Point }
 import ./rhythm { Rhythm }
 
 // How much wider the opening gets, as a fraction of its size. Below 0, it narrows.
@@ -12,6 +13,14 @@ pub data Ribs { rhythm: Rhythm, height: Bulge }
 // On each beat, every step does the growing of `pace` steps. The rim flares as the beat goes on,
 // and then falls back at once, which leaves a lip.
 pub data Spurts { rhythm: Rhythm, pace: AtLeastOne, flare: Bulge = 0.0 }
+
+// A row of spines. On each beat, part of the rim reaches straight out and comes back.
+pub data Spines {
+  rhythm: Rhythm,
+  place: Fraction,   // How far around the rim the tip is, from the first point that was drawn.
+  width: Fraction,   // How much of the rim the base takes up.
+  length: Positive,  // It's in the drawing's units, and grows as the opening widens.
+}
 
 internal fn Ribs.scale_at(self, step: Size) -> F64 {
   swell = @rhythm.swell(step)
@@ -28,4 +37,19 @@ internal fn Spurts.scale_at(self, step: Size) -> F64 {
 // Step 0 only makes the tip, so it can't be hurried.
 internal fn Spurts.time_gained(self, step: Size) -> F64 {
   F64(@rhythm.active_before(step + 1) - @rhythm.active_before(1)) * (@pace - 1.0)
+}
+
+// Moves the points of `outline`, which are the opening's, to where this step has them.
+internal fn Spines.push_out(self, opening: Opening, step: Size, edit outline: [Point]) {
+  swell = @rhythm.swell(step)
+  if swell == 0.0 { return }
+
+  // The tip goes on a point of the rim, so that a narrow spine can't fall between two and vanish.
+  tip = opening.point_nearest(@place)
+  reach = opening.outward_at(tip) * @length * swell * swell
+  for i, edit point in outline {
+    slack = @width / 2.0 - opening.distance(i, opening.places[tip])
+    share = if i == tip { 1.0 } else if slack > 0.0 { slack / (@width / 2.0) } else { 0.0 }
+    point += reach * share * share
+  }
 }

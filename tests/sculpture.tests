@@ -1,4 +1,6 @@
-import ../shells { Growth, Opening, Recipe, Rhythm, Ribs, Shell, Spurts }
+import vectors { vec3 }
+import ../shells { Growth, Opening, Recipe, Rhythm, Ribs, Shell, Spines, Spurts, grow }
+import ./helpers { rectangle }
 import ./model { judge }
 
 // A straight tube of radius 1.
@@ -65,4 +67,42 @@ test "ribs and lips are trimmed, and trim the next turn" {
   )
 
   expect verdict.intruding == 0 and verdict.missing == 0 and verdict.trimmed > 50
+}
+
+test "a spine grows to its length and back, and tapers to each side across the rim's start" {
+  spines = Spines {
+    rhythm: Rhythm { period: 5, lasts: 3, start: 1 },
+    place: each(0.0, 0.99),
+    width: 0.5,
+    length: 2.0,
+  }
+
+  recipe = Recipe { ..tube(), spines: [spines] }
+  expect radii(recipe, 0, 5) == [1.0, 1.5, 3.0, 1.5, 1.0]
+  expect radii(recipe, each(2..7), 5) == [1.0, 1.0, 1.0, 1.0, 1.0]
+
+  side = each(1, 7)
+  expect (recipe.rim_at(2)[side] - tube().rim_at(2)[side] - vec3(0.5, 0.0, 0.0)).length() < 1e-9
+}
+
+test "a spine with no width still has its full length" {
+  spines = Spines { rhythm: Rhythm { period: 2 }, place: 0.3, width: 0.0, length: 2.0 }
+  expect radii(Recipe { ..tube(), spines: [spines] }, 2, 2) == [3.0, 1.0]
+}
+
+test "a spine points out of a corner, whichever way the opening was drawn" {
+  opening = Opening.polygon(each(rectangle(2.0, 2.0), rectangle(2.0, 2.0).reversed()), 4)
+  spines = Spines { rhythm: Rhythm { period: 1 }, place: 0.25, width: 0.1, length: 2.0.sqrt() }
+  tip = Recipe { ..tube(), opening, spines: [spines] }.rim_at(0)[1]
+  expect (tip.xy() - opening.points[1] * 2).length() < 1e-9
+}
+
+test "an old spine pierces the next turn, which is cut to fit around it" {
+  smooth = Recipe { ..tube(), growth: Growth.coil(11, widening: 1.0, radius: 3.0, drop: 2.5) }
+  spines = Spines { rhythm: Rhythm { period: 100, start: 3 }, place: 0.75, width: 0.0, length: 4.0 }
+  recipe = Recipe { ..smooth, spines: [spines] }
+  verdict = judge(recipe, 16)
+  expect verdict.intruding == 0 and verdict.missing == 0 and verdict.trimmed > 0
+  expect judge(smooth, 16).trimmed == 0
+  expect grow(recipe, 16).vertices.map(vertex => vertex.position).has(recipe.rim_at(3)[6])
 }
