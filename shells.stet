@@ -6,6 +6,7 @@ import ./parts/growth
 import ./parts/mesh
 import ./parts/numbers
 import ./parts/opening
+import ./parts/pigment
 import ./parts/recipe as recipes
 import ./parts/rhythm
 import ./parts/sculpture
@@ -43,6 +44,9 @@ pub type Ribs = sculpture.Ribs
 pub type Spines = sculpture.Spines
 pub type Spurts = sculpture.Spurts
 pub type Bulge = sculpture.Bulge
+
+pub type Pigment = pigment.Pigment
+pub type Gland = pigment.Gland
 
 pub type Mesh = mesh.Mesh
 pub type Vertex = mesh.Vertex

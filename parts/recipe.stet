@@ -5,6 +5,7 @@ import ./growth { Frame, Growth, max_turn }
 import ./mesh { Color }
 import ./numbers { Vector, max_coordinate, reach }
 import ./opening { Opening }
+import ./pigment { Pigment }
 import ./sculpture { Ribs, Spines, Spurts }
 
 pub data Recipe {
@@ -13,7 +14,8 @@ pub data Recipe {
   ribs: List<Ribs> = [],
   spines: List<Spines> = [],
   spurts: Spurts? = none,
-  color: Color = Color.hex(0xf2e8d5),
+  color: Color = Color.hex(0xf2e8d5),  // The color where there's no pigment.
+  pigments: List<Pigment> = [],
 }
 
 pub type CannotGrow = too_large | too_fine | turns_too_fast

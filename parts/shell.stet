@@ -5,6 +5,7 @@ import ./history { History }
 import ./mesh { Face, Mesh, Vertex }
 import ./numbers { reach }
 import ./patch { Patch }
+import ./pigment { Stain, color_at }
 import ./recipe { CannotGrow, Recipe }
 import ./solid { Solid }
 import ./triangle { Plane }
@@ -20,6 +21,7 @@ pub type Shell { history: History, lip: Lip }
 type Lip {
   recipe: Recipe,
   solid: Solid,
+  stains: List<Stain>,
   plane: Plane,  // The one that the rim lies in.
   rim: List<Vertex>,
   numbers: List<Size?>,  // Where each vertex of the rim is in the mesh, if a face has used it.
@@ -31,7 +33,8 @@ pub fn Shell.new(recipe: Recipe) -> Shell fails CannotGrow {
 
   plane = Plane { point: recipe.tip(), normal: recipe.frame_at(0).forward }
   tip = Vertex { position: plane.point, normal: -plane.normal, color: recipe.color }
-  var lip = Lip { recipe, solid: Solid(), plane, rim: [tip], numbers: [none] }
+  stains = recipe.pigments.map(pigment => Stain(pigment, recipe.opening))
+  var lip = Lip { recipe, solid: Solid(), stains, plane, rim: [tip], numbers: [none] }
   var history = History.new()
   patch = lip.advance(0, 0)
   history.add_step(patch.vertices, patch.triangles)
@@ -86,9 +89,12 @@ fn Lip.advance(edit self, step: Size, vertex_count: Size) -> Patch fails CannotG
 
 // A normal depends on the rim to come as well as the one before. Looking ahead in the recipe means
 // that it never has to be corrected.
-fn Lip.next_rim(self, step: Size) -> List<Vertex> fails CannotGrow {
+fn Lip.next_rim(edit self, step: Size) -> List<Vertex> fails CannotGrow {
   points = @recipe.rim_at(step)
   later = @recipe.rim_at(step + 1)
+
+  // Nothing can fail from here on, so a step that's refused has changed nothing.
+  for edit stain in @stains { stain.advance(@recipe.opening, step) }
   forward = @recipe.frame_at(step).forward
   side = if @recipe.is_clockwise() { -1.0 } else { 1.0 }
   List.filled_by(points.size, i => {
@@ -97,6 +103,6 @@ fn Lip.next_rim(self, step: Size) -> List<Vertex> fails CannotGrow {
 
     // Where the rim is pressed against the pillar, it can double back and have no direction.
     normal = (along.cross(ahead) * side).normalize() else forward
-    Vertex { position: points[i], normal, color: @recipe.color }
+    Vertex { position: points[i], normal, color: color_at(i, @recipe.color, @stains) }
   })
 }

@@ -1,0 +1,63 @@
+// Pigment that's put on the rim, spreads and fades there, and colors each ring as it's laid.
+
+import ./levels { Level, faded, full, spread }
+import ./mesh { Color }
+import ./numbers { Count, Finite, Fraction }
+import ./opening { Opening }
+import ./rhythm { Rhythm }
+
+// In each step the pigment on the rim spreads, then fades, and then the glands top it up.
+pub data Pigment {
+  color: Color,
+  glands: List<Gland> = [],
+  spread: Fraction = 0.0,  // At 1, each point takes the mean of itself and its two neighbors.
+  fade: Fraction = 1.0,    // The share that's lost in a step. At 1, it leaves no trail.
+}
+
+// Colors part of the rim. A steady one draws a stripe, and one with a rhythm draws spots or bands.
+pub data Gland {
+  place: Fraction = 0.0,  // How far around the rim its middle is, from the first point drawn.
+  width: Fraction = 1.0,  // How much of the rim it covers. It always covers at least one point.
+  copies: Count = 1,      // How many there are, evenly spaced around the rim.
+  rhythm: Rhythm = Rhythm { period: 1 },
+  drift: Finite = 0.0,  // How far around the rim it moves in each step.
+}
+
+// How much of one pigment is on the rim now.
+internal type Stain { pigment: Pigment, levels: List<Level> }
+
+internal fn Stain.new(pigment: Pigment, opening: Opening) -> Stain {
+  Stain { pigment, levels: List<Level>.filled(opening.points.size, 0) }
+}
+
+internal fn Stain.advance(edit self, opening: Opening, step: Size) {
+  fade = level_of(@pigment.fade)
+  @levels = spread(@levels, level_of(@pigment.spread)).map(level => faded(level, fade))
+  for gland in @pigment.glands { gland.secrete(opening, step, edit @levels) }
+}
+
+// Returns the color at a point of the rim, with each pigment laid over the ones before it.
+internal fn color_at(point: Size, ground: Color, stains: [Stain]) -> Color {
+  var mixed = ground.levels()
+  for stain in stains {
+    mixed = mixed.mix(stain.pigment.color.levels(), F64(stain.levels[point]) / F64(full))
+  }
+
+  Color.nearest(mixed)
+}
+
+fn Gland.secrete(self, opening: Opening, step: Size, edit levels: [Level]) {
+  if @rhythm.phase(step) is none { return }
+  first = @place + @drift.floor_mod(1.0) * F64(step)
+  for copy_number in 0..@copies {
+    middle = first + F64(copy_number) / F64(@copies)
+    levels[opening.point_nearest(middle)] = full
+    for point, edit level in levels {
+      if opening.distance(point, middle) <= @width / 2.0 { level = full }
+    }
+  }
+}
+
+fn level_of(fraction: Fraction) -> Level {
+  (fraction * F64(full)).ceil().to_int(0, full) else panic("a fraction is from 0 to 1")
+}

@@ -1,0 +1,79 @@
+import ../shells { Color, Gland, Growth, Opening, Pigment, Recipe, Rhythm, Shell, grow }
+
+// A black tube with 8 points around its rim.
+fn tube(pigments: List<Pigment>) -> Recipe {
+  Recipe {
+    opening: Opening.ellipse(2.0, 2.0, 8),
+    growth: Growth { advance: 1.0 },
+    color: Color.hex(0),
+    pigments,
+  }
+}
+
+// Returns the amount of red at each point of a ring.
+fn reds(recipe: Recipe, step: Size) -> List<u8> {
+  vertices = grow(recipe, step).vertices
+  recipe.rim_at(step).map(point => {
+    vertices.first_where(vertex => vertex.position == point)?.color.red else panic("it's trimmed")
+  })
+}
+
+const red = Color.hex(0xf00000)
+
+// It puts pigment on one point, in step 0 only.
+const dab = Gland { width: 0.0, rhythm: Rhythm { period: 1000 } }
+
+test "a steady gland draws a stripe, even across the rim's start" {
+  recipe = tube([Pigment { color: red, glands: [Gland { width: 0.3 }] }])
+  expect reds(recipe, each(0, 5)) == [240, 240, 0, 0, 0, 0, 0, 240]
+}
+
+test "a gland with a rhythm draws bands" {
+  recipe =
+    tube([Pigment { color: red, glands: [Gland { rhythm: Rhythm { period: 3, start: 1 } }] }])
+  expect reds(recipe, each(1, 4)) == List<u8>.filled(8, 240)
+  expect reds(recipe, each(0, 2, 3)) == List<u8>.filled(8, 0)
+}
+
+test "copies are evenly spaced, and drift together" {
+  recipe = tube([Pigment { color: red, glands: [Gland { width: 0.0, copies: 2, drift: -0.125 }] }])
+  expect reds(recipe, 0) == [240, 0, 0, 0, 240, 0, 0, 0]
+  expect reds(recipe, 1) == [0, 0, 0, 240, 0, 0, 0, 240]
+}
+
+test "pigment spreads both ways along the rim" {
+  recipe = tube([Pigment { color: red, glands: [dab], spread: 1.0, fade: 0.0 }])
+  expect reds(recipe, 1) == [80, 80, 0, 0, 0, 0, 0, 80]
+  expect reds(recipe, 60) == List<u8>.filled(8, 30)
+}
+
+test "pigment fades from ring to ring" {
+  recipe = tube([Pigment { color: red, glands: [dab], fade: 0.5 }])
+  for step, expected in [240, 120, 60, 30] { expect reds(recipe, step)[0] == expected }
+}
+
+test "a later pigment covers an earlier one" {
+  over = Pigment { color: Color.hex(0x100000), glands: [dab], fade: 0.5 }
+  recipe = tube([Pigment { color: red, glands: [Gland {}] }, over])
+  expect reds(recipe, 0)[..2] == [16, 240] and reds(recipe, 1)[..2] == [128, 240]
+}
+
+test "a pigment with no source colors nothing" {
+  expect grow(tube([Pigment { color: red, spread: 0.5, fade: 0.1 }]), 5) == grow(tube([]), 5)
+}
+
+test "a vertex made by trimming has the color of the stripe that it's in" {
+  // The inner half of the rim, which is all that the older turn reaches, is red.
+  recipe = Recipe {
+    ..tube([Pigment { color: red, glands: [Gland { place: 0.5, width: 0.6 }] }]),
+    growth: Growth.coil(9, widening: 2.0, radius: 2.2),
+  }
+
+  var shell = Shell(recipe)
+  shell.grow_to(13)
+  before = shell.vertices().size
+  shell.grow()
+  rims = recipe.rim_at(13) + recipe.rim_at(14)
+  cut = shell.vertices()[before..].filter(vertex => not rims.has(vertex.position))
+  expect cut.size > 0 and cut.all(vertex => vertex.color == red)
+}
