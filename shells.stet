@@ -11,6 +11,7 @@ import ./parts/recipe as recipes
 import ./parts/rhythm
 import ./parts/sculpture
 import ./parts/shell
+import ./parts/waves
 
 // Returns the mesh of a shell that has grown for `age` steps. To watch one grow, keep a Shell.
 pub fn grow(recipe: Recipe, age: Size) -> Mesh fails CannotGrow {
@@ -47,6 +48,7 @@ pub type Bulge = sculpture.Bulge
 
 pub type Pigment = pigment.Pigment
 pub type Gland = pigment.Gland
+pub type Waves = waves.Waves
 
 pub type Mesh = mesh.Mesh
 pub type Vertex = mesh.Vertex

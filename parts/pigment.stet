@@ -5,11 +5,13 @@ import ./mesh { Color }
 import ./numbers { Count, Finite, Fraction }
 import ./opening { Opening }
 import ./rhythm { Rhythm }
+import ./waves { WaveFronts, Waves }
 
-// In each step the pigment on the rim spreads, then fades, and then the glands top it up.
+// In each step the pigment on the rim spreads, then fades, and then glands and waves top it up.
 pub data Pigment {
   color: Color,
   glands: List<Gland> = [],
+  waves: Waves? = none,
   spread: Fraction = 0.0,  // At 1, each point takes the mean of itself and its two neighbors.
   fade: Fraction = 1.0,    // The share that's lost in a step. At 1, it leaves no trail.
 }
@@ -24,16 +26,24 @@ pub data Gland {
 }
 
 // How much of one pigment is on the rim now.
-internal type Stain { pigment: Pigment, levels: List<Level> }
+internal type Stain { pigment: Pigment, levels: List<Level>, fronts: WaveFronts? }
 
 internal fn Stain.new(pigment: Pigment, opening: Opening) -> Stain {
-  Stain { pigment, levels: List<Level>.filled(opening.points.size, 0) }
+  points = opening.points.size
+  fronts = pigment.waves.map(waves => WaveFronts(waves, points))
+  Stain { pigment, levels: List<Level>.filled(points, 0), fronts }
 }
 
 internal fn Stain.advance(edit self, opening: Opening, step: Size) {
   fade = level_of(@pigment.fade)
   @levels = spread(@levels, level_of(@pigment.spread)).map(level => faded(level, fade))
   for gland in @pigment.glands { gland.secrete(opening, step, edit @levels) }
+  if edit @fronts is some(fronts) {
+    fronts.advance()
+    for point, edit level in @levels {
+      if fronts.is_firing(point) { level = full }
+    }
+  }
 }
 
 // Returns the color at a point of the rim, with each pigment laid over the ones before it.

@@ -1,4 +1,4 @@
-import ../shells { Color, Gland, Growth, Opening, Pigment, Recipe, Rhythm, Shell, grow }
+import ../shells { Color, Gland, Growth, Opening, Pigment, Recipe, Rhythm, Shell, Waves, grow }
 
 // A black tube with 8 points around its rim.
 fn tube(pigments: List<Pigment>) -> Recipe {
@@ -76,4 +76,21 @@ test "a vertex made by trimming has the color of the stripe that it's in" {
   rims = recipe.rim_at(13) + recipe.rim_at(14)
   cut = shell.vertices()[before..].filter(vertex => not rims.has(vertex.position))
   expect cut.size > 0 and cut.all(vertex => vertex.color == red)
+}
+
+fn wavy(chance: F64, seed: Int) -> Recipe {
+  tube([Pigment { color: red, waves: Waves { chance, seed } }])
+}
+
+test "a wave colors one point, and then its neighbors" {
+  start = reds(wavy(1.0, 3), 0).find(240) else panic("a certain wave didn't start")
+  expect reds(wavy(1.0, 3), 0).sum() == 240
+  next = reds(wavy(1.0, 3), 1)
+  expect next[start] == 0 and next[(start + 1) % 8] == 240 and next[(start + 7) % 8] == 240
+}
+
+test "waves depend on their chance and their seed alone" {
+  expect grow(wavy(0.3, 1), 30) == grow(wavy(0.3, 1), 30)
+  expect grow(wavy(0.3, 1), 30) != grow(wavy(0.3, 2), 30)
+  expect grow(wavy(0.0, 1), 30) == grow(tube([]), 30)
 }
