@@ -7,6 +7,7 @@ import ./parts/mesh
 import ./parts/numbers
 import ./parts/opening
 import ./parts/pigment
+import ./parts/ply
 import ./parts/recipe as recipes
 import ./parts/rhythm
 import ./parts/sculpture
@@ -19,6 +20,9 @@ pub fn grow(recipe: Recipe, age: Size) -> Mesh fails CannotGrow {
   grown.grow_to(age)
   grown.mesh()
 }
+
+// Returns the text of an ASCII PLY file, with normals, colors, and a `step` property on each face.
+pub fn to_ply(grown: Mesh) -> Text { ply.encode(grown) }
 
 pub type Shell = shell.Shell
 pub type Recipe = recipes.Recipe
