@@ -6,7 +6,7 @@ import ./numbers { Fraction }
 // A wave starts at a random point and runs both ways, by one point of the rim in each step. Where
 // two meet, both end. So they draw tents and zigzags.
 pub data Waves {
-  chance: Fraction,  // The chance that one starts in any step.
+  chance: Fraction,  // The chance that one starts, at each point of the rim in each step.
   seed: Int = 0,     // The same seed always gives the same pattern.
 }
 
@@ -24,17 +24,18 @@ internal fn WaveFronts.new(waves: Waves, points: Size) -> WaveFronts {
 }
 
 internal fn WaveFronts.advance(edit self) {
-  spark = if @rng.chance(@chance) { some(@rng.below(@cells.size)) } else { none }
-  @cells = next_cells(@cells, spark)
+  var sparks = List<Bool>()
+  for _ in @cells { sparks.push(@rng.chance(@chance)) }
+  @cells = next_cells(@cells, sparks)
 }
 
 internal fn WaveFronts.is_firing(self, point: Size) -> Bool { @cells[point] == :firing }
 
-fn next_cells(cells: [Cell], spark: Int?) -> List<Cell> {
+fn next_cells(cells: [Cell], sparks: [Bool]) -> List<Cell> {
   List.filled_by(cells.size, i => {
     neighbors = [cells[(i + cells.size - 1) % cells.size], cells[(i + 1) % cells.size]]
     match cells[i] {
-      :ready => if spark == i or neighbors.has(:firing) { Cell.firing } else { :ready }
+      :ready => if sparks[i] or neighbors.has(:firing) { Cell.firing } else { :ready }
       :firing => :resting
       :resting => :ready
     }

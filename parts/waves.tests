@@ -2,7 +2,7 @@
 fn pattern(points: Size, sparks: [Int?]) -> List<Text> {
   var cells = List.filled(points, Cell.ready), rows = List<Text>()
   for spark in sparks {
-    cells = next_cells(cells, spark)
+    cells = next_cells(cells, List.filled_by(points, point => spark == point))
     rows.push(cells.map(cell => if cell == :firing { "#" } else { "." }).join(""))
   }
 

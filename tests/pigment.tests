@@ -83,9 +83,13 @@ fn wavy(chance: F64, seed: Int) -> Recipe {
 }
 
 test "a wave colors one point, and then its neighbors" {
-  start = reds(wavy(1.0, 3), 0).find(240) else panic("a certain wave didn't start")
-  expect reds(wavy(1.0, 3), 0).sum() == 240
-  next = reds(wavy(1.0, 3), 1)
+  recipe = wavy(0.01, 3)
+  var step = 0
+  while not reds(recipe, step).has(240) { step += 1 }
+  start = reds(recipe, step).find(240) else panic("it was just seen")
+  expect reds(recipe, step).count(level => level > 0) == 1
+
+  next = reds(recipe, step + 1)
   expect next[start] == 0 and next[(start + 1) % 8] == 240 and next[(start + 7) % 8] == 240
 }
 

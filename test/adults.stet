@@ -1,0 +1,32 @@
+// Grows every specimen to its full size, and checks that its mesh is sound and was never changed.
+
+import shells { Shell }
+import specimens { Specimen }
+
+fn main() -> u8 {
+  var status: u8 = 0
+  for specimen in Specimen.all {
+    if fault_of(specimen) is some(fault) {
+      Log.line("{specimen.name}: {fault}")
+      status = 1
+    }
+  }
+
+  status
+}
+
+fn fault_of(specimen: Specimen) -> Str? {
+  var shell = Shell(specimen.recipe())
+  shell.grow_to(specimen.adult_age / 2)
+  young = shell.mesh()
+  shell.grow_to(specimen.adult_age)
+
+  if shell.mesh_at(specimen.adult_age / 2) != young { return "growing changed the younger mesh" }
+  if shell.faces().last()?.step != specimen.adult_age { return "the last step made no face" }
+  for vertex in shell.vertices() {
+    if not vertex.position.is_finite() { return "a position isn't finite" }
+    if not vertex.normal.length().is_near(1.0, 1e-9) { return "a normal isn't a unit long" }
+  }
+
+  none
+}
