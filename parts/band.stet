@@ -1,11 +1,14 @@
 // The surface that one step adds, before any of it is trimmed.
 
+import vectors { vec3 }
 import ./mesh { Color, Corners, Vertex }
+import ./numbers { Vector }
 import ./triangle { Triangle, Weights }
 
 // The vertices are those of the rim before the step, and then those of the rim after it. In step 0,
-// the tip stands in for the rim before.
-internal data Band { vertices: List<Vertex>, triangles: List<Corners> }
+// the tip stands in for the rim before. The footprint is a few points whose hull, seen from above,
+// holds the band.
+internal data Band { vertices: List<Vertex>, triangles: List<Corners>, footprint: List<Vector> }
 
 internal fn Band.new(back: [Vertex], front: [Vertex], is_clockwise: Bool) -> Band {
   require back.size == 1 or back.size == front.size
@@ -22,7 +25,7 @@ internal fn Band.new(back: [Vertex], front: [Vertex], is_clockwise: Bool) -> Ban
     }
   }
 
-  Band { vertices: back + front, triangles }
+  Band { vertices: back + front, triangles, footprint: extremes(back) + extremes(front) }
 }
 
 internal fn Band.walls(self) -> List<Triangle> { @triangles.map(corners => @wall(corners)) }
@@ -42,4 +45,13 @@ internal fn Band.vertex_within(self, corners: Corners, weights: Weights) -> Vert
 fn Band.wall(self, corners: Corners) -> Triangle {
   [a, b, c] = corners
   Triangle { a: @vertices[a].position, b: @vertices[b].position, c: @vertices[c].position }
+}
+
+// Seen from above a rim is a straight line, so its two ends are among these points.
+fn extremes(rim: [Vertex]) -> List<Vector> {
+  [vec3(1.0, 0.0, 0.0), vec3(-1.0, 0.0, 0.0), vec3(0.0, 0.0, 1.0), vec3(0.0, 0.0, -1.0)].filter_map(
+    direction => {
+      rim.max_by(vertex => vertex.position.dot(direction))?.position
+    }
+  )
 }

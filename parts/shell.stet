@@ -71,7 +71,7 @@ fn Lip.advance(edit self, step: Size, vertex_count: Size) -> Patch fails CannotG
   walls = band.walls()
   tolerance = closeness * reach(rim.map(vertex => vertex.position))
   var patch = Patch(vertex_count, @numbers + List<Size?>.filled(rim.size, none))
-  for i, trimmed in @solid.trim(walls, tolerance) {
+  for i, trimmed in @solid.trim(walls, band.footprint, tolerance) {
     match trimmed {
       :whole => patch.add_whole(band, band.triangles[i])
       :pieces(pieces) => for piece in pieces { patch.add_piece(band, band.triangles[i], piece) }

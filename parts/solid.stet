@@ -15,7 +15,10 @@ type Box = space.Bounds<F64>
 // Both planes face the way that the shell grows.
 type Slab { back: Plane, front: Plane, box: Box, walls: List<Triangle>, tree: bvh.Tree }
 
-internal type Solid { slabs: List<Slab> = [] }
+// A box around each run of slabs lets a search skip most of a long shell.
+internal type Solid { slabs: List<Slab> = [], run_boxes: List<Box> = [] }
+
+const run_length = 16
 
 // What's left of a triangle. There are no pieces if it's all inside.
 internal type Trimmed = whole | pieces(List<Piece>)
@@ -23,19 +26,25 @@ internal type Trimmed = whole | pieces(List<Piece>)
 internal fn Solid.new() -> Solid { Solid {} }
 
 internal fn Solid.add_slab(edit self, back: Plane, front: Plane, take walls: List<Triangle>) {
-  tree = bvh.new(walls.map(wall => Box.from_points([wall.a, wall.b, wall.c])))
+  tree = bvh.new(walls.map(box_of))
+  if @slabs.size % run_length == 0 { @run_boxes.push(Box.empty()) }
+  edit run_box = @run_boxes[@slabs.size / run_length]
+  run_box = run_box.union(tree.bounds())
   @slabs.push(Slab { back, front, box: tree.bounds(), walls, tree })
 }
 
 // Returns what's left of each triangle outside the solid. A part that lies on the solid's surface
-// goes too, since the older surface is the one that's kept.
-internal fn Solid.trim(self, triangles: [Triangle], tolerance: F64) -> List<Trimmed> {
-  corners = triangles.flat_map(triangle => [triangle.a, triangle.b, triangle.c])
-  box = Box.from_points(corners).expand(tolerance)
-  var nearby = List<Size>()
-  for step, slab in @slabs {
-    if slab.may_overlap(corners, box, tolerance) { nearby.push(step) }
-  }
+// goes too, since the older surface is the one that's kept. Seen from above, the triangles all lie
+// within the hull of `footprint`.
+internal fn Solid.trim(
+  self,
+  triangles: [Triangle],
+  footprint: [Vector],
+  tolerance: F64,
+) -> List<Trimmed> {
+  var box = Box.empty()
+  for triangle in triangles { box = box.union(box_of(triangle)) }
+  nearby = @steps_near(footprint, box.expand(tolerance), tolerance)
 
   var trimmed = List<Trimmed>(), found = List<Int>()
   for triangle in triangles {
@@ -43,6 +52,19 @@ internal fn Solid.trim(self, triangles: [Triangle], tolerance: F64) -> List<Trim
   }
 
   trimmed
+}
+
+// Returns the steps whose slabs may overlap a shape.
+fn Solid.steps_near(self, footprint: [Vector], box: Box, tolerance: F64) -> List<Size> {
+  var nearby = List<Size>()
+  for run, run_box in @run_boxes {
+    if not run_box.intersects(box) { continue }
+    for step in run * run_length..min((run + 1) * run_length, @slabs.size) {
+      if @slabs[step].may_overlap(footprint, box, tolerance) { nearby.push(step) }
+    }
+  }
+
+  nearby
 }
 
 // `nearby` lists the only slabs that can matter, and `found` is scratch space.
@@ -55,7 +77,7 @@ fn Solid.trim_one(
 ) -> Trimmed {
   plane = triangle.plane(tolerance) else return :pieces([])
   corners = [triangle.a, triangle.b, triangle.c]
-  box = Box.from_points(corners).expand(tolerance)
+  box = box_of(triangle).expand(tolerance)
   steps = nearby.filter(step => @slabs[step].may_overlap(corners, box, tolerance))
   if steps.is_empty() { return :whole }
 
@@ -97,9 +119,11 @@ fn Slab.encloses(self, point: Vector, edit found: List<Int>) -> Bool {
   found.sum(wall => @walls[wall].crossing_above(point)) != 0
 }
 
-// If this is false, a shape with these corners at most touches one of the slab's ends.
-fn Slab.may_overlap(self, corners: [Vector], box: Box, tolerance: F64) -> Bool {
+// If this is false, a shape with this footprint and box at most touches one of the slab's ends.
+fn Slab.may_overlap(self, footprint: [Vector], box: Box, tolerance: F64) -> Bool {
   @box.intersects(box)
-    and corners.any(corner => @back.height_of(corner) > tolerance)
-    and corners.any(corner => @front.height_of(corner) < -tolerance)
+    and footprint.any(corner => @back.height_of(corner) > tolerance)
+    and footprint.any(corner => @front.height_of(corner) < -tolerance)
 }
+
+fn box_of(triangle: Triangle) -> Box { Box.from_points([triangle.a, triangle.b, triangle.c]) }
