@@ -81,6 +81,13 @@ internal fn Opening.distance(self, point: Size, place: F64) -> F64 {
   (apart - apart.round()).abs()
 }
 
+// Returns how far a point is from the one before it and the one after it, as fractions of the rim.
+internal fn Opening.gaps_around(self, point: Size) -> (F64, F64) {
+  before = if point == 0 { @places[@places.size - 1] - 1.0 } else { @places[point - 1] }
+  after = if point == @places.size - 1 { 1.0 } else { @places[point + 1] }
+  (@places[point] - before, after - @places[point])
+}
+
 internal fn Opening.point_nearest(self, place: F64) -> Size {
   var nearest = 0
   for point in 1..@points.size {

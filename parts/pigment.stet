@@ -59,12 +59,13 @@ internal fn color_at(point: Size, ground: Color, stains: [Stain]) -> Color {
 fn Gland.secrete(self, opening: Opening, step: Size, edit levels: [Level]) {
   if @rhythm.phase(step) is none { return }
   first = @place + @drift.floor_mod(1.0) * F64(step)
-  for copy_number in 0..@copies {
-    middle = first + F64(copy_number) / F64(@copies)
-    levels[opening.point_nearest(middle)] = full
-    for point, edit level in levels {
-      if opening.distance(point, middle) <= @width / 2.0 { level = full }
-    }
+  copies = F64(@copies)
+  for point, edit level in levels {
+    // A copy covers this point if its middle is from `low` to `high`.
+    (behind, ahead) = opening.gaps_around(point)
+    low = opening.places[point] - max(behind, @width) / 2.0
+    high = opening.places[point] + max(ahead, @width) / 2.0
+    if ((low - first) * copies).ceil() <= (high - first) * copies { level = full }
   }
 }
 

@@ -13,30 +13,35 @@ pub data Verdict { kept: Int = 0, trimmed: Int = 0, intruding: Int = 0, missing:
 
 pub fn judge(recipe: Recipe, age: Size) -> Verdict {
   mesh = grow(recipe, age)
-  var older = mesh.faces.filter(face => face.step == 0).map(face => corners_of(mesh, face))
+  tip = mesh.faces.filter(face => face.step == 0).map(face => corners_of(mesh, face))
+
+  // A closed surface for each step so far. They're kept apart, since a band that's twisted against
+  // the pillar can fold inside out, and would cancel another in a single sum.
+  var older: List<List<Triangle>> = [tip + lid(recipe, recipe.rim_at(0))]
   var verdict = Verdict {}
   for step in 1..=age {
     (back, front) = (recipe.rim_at(step - 1), recipe.rim_at(step))
     band = untrimmed_band(recipe, back, front)
     faces = mesh.faces.filter(face => face.step == step).map(face => corners_of(mesh, face))
-    closed = older + lid(recipe, back)
     margin = 1e-7 * (front.map(point => point.length()).max_by(length => length) else 0.0)
 
     for point in samples(faces) {
-      if is_inside(point, closed) and not is_on(point, closed, margin) { verdict.intruding += 1 }
+      if older.any(slab => is_inside(point, slab) and not is_on(point, slab, margin)) {
+        verdict.intruding += 1
+      }
     }
 
     for point in samples(band) {
       if is_on(point, faces, margin) {
         verdict.kept += 1
-      } else if is_inside(point, closed) or is_on(point, closed, margin) {
+      } else if older.any(slab => is_inside(point, slab) or is_on(point, slab, margin)) {
         verdict.trimmed += 1
       } else {
         verdict.missing += 1
       }
     }
 
-    older.append(band)
+    older.push(band + lid(recipe, front) + lid(recipe, back).map(t => [t[0], t[2], t[1]]))
   }
 
   verdict

@@ -41,6 +41,16 @@ test "copies are evenly spaced, and drift together" {
   expect reds(recipe, 1) == [0, 0, 0, 240, 0, 0, 0, 240]
 }
 
+test "a gland that's too narrow to reach a point colors the nearest one" {
+  recipe = tube([Pigment { color: red, glands: [Gland { place: each(0.05, 0.95), width: 0.01 }] }])
+  expect reds(recipe, 0) == [240, 0, 0, 0, 0, 0, 0, 0]
+}
+
+test "far more copies than points cover the rim, and take no longer" {
+  recipe = tube([Pigment { color: red, glands: [Gland { width: 0.0, copies: 1 << 54 }] }])
+  expect reds(recipe, 1) == List<u8>.filled(8, 240)
+}
+
 test "pigment spreads both ways along the rim" {
   recipe = tube([Pigment { color: red, glands: [dab], spread: 1.0, fade: 0.0 }])
   expect reds(recipe, 1) == [80, 80, 0, 0, 0, 0, 0, 80]

@@ -1,0 +1,133 @@
+// Tries the rules on generated recipes. The small ones use round numbers, so that surfaces often
+// touch exactly, and the wild ones use any numbers that the types allow.
+
+import vectors { vec2 }
+import ../shells {
+  Color, Gland, Growth, Mesh, Opening, Pigment, Recipe, Rhythm, Ribs, Shell, Spines, Spurts, Waves,
+  grow,
+}
+import ./helpers { rectangle }
+import ./model { judge }
+
+type Outline = oval | square | wedge | crescent
+type Notch = Int where 0 <= it <= 4
+
+data Dials {
+  outline: Outline,
+  is_clockwise: Bool,
+  is_left_handed: Bool,
+  steps_per_turn: Notch,
+  widening: Notch,
+  radius: Notch,
+  drop: Notch,
+  twist: Notch,
+  rib: Notch,
+  spine: Notch,
+  spine_place: Notch,
+  has_spurts: Bool,
+}
+
+fn small_recipe(dials: Dials) -> Recipe {
+  corners = match dials.outline {
+    :oval => Opening.ellipse(2.0, 3.0, 5).points
+    :square => rectangle(2.0, 2.0)
+    :wedge => [vec2(0.0, 0.0), vec2(3.0, 2.0), vec2(0.0, 2.0)]
+    :crescent => [vec2(0.0, 0.0), vec2(3.0, 1.0), vec2(0.0, 2.0), vec2(2.0, 1.0)]
+  }
+
+  coil = Growth.coil(
+    5 + dials.steps_per_turn,
+    widening: 1.0 + 0.5 * F64(dials.widening),
+    radius: 0.5 + 0.5 * F64(dials.radius),
+    drop: 0.5 * F64(dials.drop),
+  )
+
+  rhythm = Rhythm { period: 3, start: 1 }
+  spines = Spines {
+    rhythm,
+    place: F64(dials.spine_place) / 5.0,
+    width: 0.1,
+    length: 0.5 + F64(dials.spine),
+  }
+
+  Recipe {
+    opening: Opening.polygon(if dials.is_clockwise { corners.reversed() } else { corners }, 3),
+    growth: Growth { ..coil, twist: 7.5 * F64(dials.twist), is_left_handed: dials.is_left_handed },
+    ribs: [Ribs { rhythm: Rhythm { period: 2 }, height: 0.125 * F64(dials.rib) }],
+    spines: if dials.spine > 0 { [spines] } else { [] },
+    spurts: if dials.has_spurts { Spurts { rhythm, pace: 1.2, flare: 0.25 } } else { none },
+    pigments: [
+      Pigment { color: Color.hex(0), waves: Waves { chance: 0.2 }, spread: 0.5, fade: 0.2 },
+    ],
+  }
+}
+
+fn is_sound(mesh: Mesh) -> Bool {
+  mesh.vertices.all(
+    vertex => vertex.position.to_f32().is_finite() and vertex.normal.length().is_near(1.0, 1e-9)
+  ) and mesh.faces.all(face => face.corners.all(corner => corner < mesh.vertices.size))
+}
+
+test "a small shell loses just what's inside its older turns" (dials: Dials) {
+  set_time_limit(120s)
+  verdict = judge(small_recipe(dials), 14)
+  expect verdict.intruding == 0 and verdict.missing == 0
+}
+
+test "a twisted band that folds over at the pillar is trimmed like any other" {
+  dials = Dials {
+    outline: :square,
+    is_clockwise: false,
+    is_left_handed: false,
+    steps_per_turn: 0,
+    widening: 0,
+    radius: 0,
+    drop: 2,
+    twist: 1,
+    rib: 0,
+    spine: 0,
+    spine_place: 0,
+    has_spurts: true,
+  }
+
+  verdict = judge(small_recipe(dials), 14)
+  expect verdict.intruding == 0 and verdict.missing == 0
+}
+
+test "a small shell only ever adds to its mesh" (dials: Dials) {
+  recipe = small_recipe(dials)
+  var shell = Shell(recipe)
+  for age in 1..=14 {
+    before = shell.mesh()
+    shell.grow()
+    expect shell.vertices()[..before.vertices.size] == before.vertices
+    expect shell.faces()[..before.faces.size] == before.faces
+    expect shell.faces()[before.faces.size..].all(face => face.step == age)
+  }
+
+  expect is_sound(shell.mesh()) and shell.mesh_at(10) == grow(recipe, 10)
+}
+
+test "a wild growth is refused or gives a sound mesh" (dials: Dials, growth: Growth) {
+  expect is_sound(grow(Recipe { ..small_recipe(dials), growth }, 8) catch _ { return })
+}
+
+test "wild sculpture is refused or gives a sound mesh" (
+  dials: Dials,
+  ribs: Ribs?,
+  spines: Spines?,
+  spurts: Spurts?,
+) {
+  var recipe = Recipe { ..small_recipe(dials), spurts }
+  if ribs is some(extra) { recipe.ribs.push(extra) }
+  if spines is some(extra) { recipe.spines.push(extra) }
+  expect is_sound(grow(recipe, 10) catch _ { return })
+}
+
+test "wild pigment moves no vertex" (dials: Dials, pigment: Pigment) {
+  plain = small_recipe(dials)
+  (before, after) = (grow(plain, 8), grow(Recipe { ..plain, pigments: [pigment] }, 8))
+  expect after.faces == before.faces
+  expect after.vertices.map(vertex => vertex.position)
+    == before.vertices.map(vertex => vertex.position)
+}
