@@ -20,6 +20,7 @@ internal type History {
   claim every early in 0..@marks.size {
     every late in early..@marks.size { @marks[early].vertices <= @marks[late].vertices }
   }
+  claim if @marks.last() is some(mark) { mark.vertices == @vertices.size }
   claim every step, mark in @marks {
     every i, face in @faces { (i < mark.faces) == (face.step <= step) }
   }
@@ -34,7 +35,7 @@ internal fn History.steps(self) -> Size { @marks.size }
 
 // Adds a step. Its triangles may use the new vertices, which are numbered after the older ones.
 internal fn History.add_step(edit self, vertices: [Vertex], triangles: [Corners]) {
-  require triangles.all(corners => are_below(corners, @vertices.size + vertices.size))
+  proved require triangles.all(corners => are_below(corners, @vertices.size + vertices.size))
 
   claim @steps() == (old self).steps() + 1
   claim identical(@vertices, old @vertices + vertices)
@@ -50,6 +51,11 @@ internal fn History.add_step(edit self, vertices: [Vertex], triangles: [Corners]
 // Returns the mesh as it was when step `age` ended, or none if that's still to come.
 internal fn History.mesh_at(self, age: Size) -> Mesh? {
   claim (result is not none) == (age < @steps())
+  claim if result is some(mesh) {
+    identical(mesh.vertices, @vertices[..mesh.vertices.size])
+      and mesh.faces == @faces[..mesh.faces.size]
+  }
+
   claim if result is some(mesh) {
     every face in mesh.faces {
       face.step <= age and are_below(face.corners, mesh.vertices.size)

@@ -1,19 +1,30 @@
 // Collects the vertices and triangles that one step adds to the mesh.
 
 import ./band { Band }
+import ./history { are_below }
 import ./mesh { Corners, Vertex }
 import ./triangle { Weights, whole_piece }
 
 internal type Patch {
-  first_number: Size,
+  pub readonly first_number: Size,
   pub readonly vertices: List<Vertex> = [],
   pub readonly triangles: List<Corners> = [],
 
   // Where each of the band's vertices is in the mesh. One is only added once a face uses it.
   pub readonly numbers: List<Size?>,
 }
+  claim are_all_below(@numbers, @first_number + @vertices.size)
+  claim every corners in @triangles { are_below(corners, @first_number + @vertices.size) }
+
+internal spec fn are_all_below(numbers: [Size?], limit: Int) -> Bool {
+  every number in numbers {
+    if number is some(known) { known < limit }
+  }
+}
 
 internal fn Patch.new(first_number: Size, take numbers: List<Size?>) -> Patch {
+  proved require are_all_below(numbers, first_number)
+
   Patch { first_number, numbers }
 }
 

@@ -1,10 +1,10 @@
 // A shell that grows one ring at a time.
 
 import ./band { Band }
-import ./history { History }
+import ./history { History, are_below }
 import ./mesh { Face, Mesh, Vertex }
 import ./numbers { reach }
-import ./patch { Patch }
+import ./patch { Patch, are_all_below }
 import ./pigment { Stain, color_at }
 import ./recipe { CannotGrow, Recipe }
 import ./solid { Solid }
@@ -16,6 +16,18 @@ const closeness = 1e-10
 
 pub type Shell { history: History, lip: Lip }
   claim @history.steps() > 0
+  claim are_all_below(@lip.numbers, @history.vertices.size)
+  claim every method { @keeps(old self) }
+
+// Whether all that the earlier shell had laid is still here, unchanged and in the same places.
+spec fn Shell.keeps(self, earlier: Shell) -> Bool {
+  @age() >= earlier.age()
+    and @vertices().size >= earlier.vertices().size
+    and @faces().size >= earlier.faces().size
+    and identical(@vertices()[..earlier.vertices().size], earlier.vertices())
+    and @faces()[..earlier.faces().size] == earlier.faces()
+    and every age in 0..=earlier.age() { identical(@mesh_at(age), earlier.mesh_at(age)) }
+}
 
 // The growing edge. It makes each step's faces, and can't reach the ones that are already laid.
 type Lip {
@@ -29,7 +41,9 @@ type Lip {
 
 // Starts a shell at age 0, which is a pointed tip that ends in the first rim.
 pub fn Shell.new(recipe: Recipe) -> Shell fails CannotGrow {
-  claim if succeeds { result.age() == 0 }
+  claim if succeeds {
+    result.age() == 0 and every face in result.faces() { face.step == 0 }
+  }
 
   plane = Plane { point: recipe.tip(), normal: recipe.frame_at(0).forward }
   tip = Vertex { position: plane.point, normal: -plane.normal, color: recipe.color }
@@ -46,26 +60,56 @@ pub fn Shell.age(self) -> Size { @history.steps() - 1 }
 
 // Adds one ring. If it fails, the shell is as it was.
 pub fn Shell.grow(edit self) fails CannotGrow {
+  claim if fails { identical(self, old self) } else { @age() == (old self).age() + 1 }
+  claim every face in @faces()[(old self).faces().size..] { face.step == @age() }
+
   patch = @lip.advance(@history.steps(), @history.vertices.size)
   @history.add_step(patch.vertices, patch.triangles)
 }
 
 // Grows until the shell is at least that old. If it fails, the shell keeps the steps that worked.
 pub fn Shell.grow_to(edit self, age: Size) fails CannotGrow {
-  while @age() < age { @grow() }
+  claim if succeeds { @age() == max(age, (old self).age()) }
+
+  while @age() < age {
+    invariant @keeps(old self) and @age() <= max(age, (old self).age())
+
+    @grow()
+  }
 }
 
 // These two copy nothing, and only ever get longer. So a game need only upload their new ends.
 pub fn Shell.vertices(self) -> [Vertex] { @history.vertices }
 pub fn Shell.faces(self) -> [Face] { @history.faces }
 
-pub fn Shell.mesh(self) -> Mesh { Mesh { vertices: @history.vertices, faces: @history.faces } }
+pub fn Shell.mesh(self) -> Mesh {
+  claim identical(some(result), @mesh_at(@age()))
+
+  Mesh { vertices: @history.vertices, faces: @history.faces }
+}
 
 // Returns the mesh as it was at that age, or none if the shell isn't that old yet.
-pub fn Shell.mesh_at(self, age: Size) -> Mesh? { @history.mesh_at(age) }
+pub fn Shell.mesh_at(self, age: Size) -> Mesh? {
+  claim (result is not none) == (age <= @age())
+  claim if result is some(mesh) {
+    every face in mesh.faces {
+      face.step <= age and are_below(face.corners, mesh.vertices.size)
+    }
+  }
+
+  @history.mesh_at(age)
+}
 
 // Moves on to the rim of `step`, and returns what that adds to a mesh of `vertex_count` vertices.
 fn Lip.advance(edit self, step: Size, vertex_count: Size) -> Patch fails CannotGrow {
+  proved require are_all_below(@numbers, vertex_count)
+
+  claim if fails { identical(self, old self) }
+  claim if succeeds {
+    result.first_number == vertex_count
+      and are_all_below(@numbers, vertex_count + result.vertices.size)
+  }
+
   rim = @next_rim(step)
   band = Band(@rim, rim, @recipe.is_clockwise())
   walls = band.walls()
