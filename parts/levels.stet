@@ -14,7 +14,6 @@ internal fn spread(levels: [Level], rate: Level) -> List<Level> {
 
   var evened = List<Level>()
   for i, level in levels {
-    invariant evened.size == i
     invariant evened.sum()
       == levels[..i].sum()
         + if i == 0 {

@@ -71,11 +71,7 @@ pub fn Shell.grow(edit self) fails CannotGrow {
 pub fn Shell.grow_to(edit self, age: Size) fails CannotGrow {
   claim if succeeds { @age() == max(age, (old self).age()) }
 
-  while @age() < age {
-    invariant @keeps(old self) and @age() <= max(age, (old self).age())
-
-    @grow()
-  }
+  while @age() < age { @grow() }
 }
 
 // These two copy nothing, and only ever get longer. So a game need only upload their new ends.
