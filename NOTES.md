@@ -16,3 +16,18 @@
 6. Pigment comes only from where I put it. Spreading neither makes nor loses any, and fading never
    adds any.
 7. A recipe that can't be grown is refused with a reason. I never get a mesh with broken numbers.
+
+## Other rules
+- Ages are whole steps. Part of a step would need vertices that later move.
+- The opening always stands upright, and turns about the vertical. It never shrinks overall, and a
+  step turns it by at most 90 degrees, even in a spurt.
+- A new surface that lies exactly on an older one is trimmed too. So a step can add no faces.
+- A ring is trimmed against all older steps, but not against itself. Spines that cross each other, or
+  a fast twist against the pillar, can make one ring pass through itself.
+- An old spine stays whole, and pierces the turns that grow over it.
+- A spine's tip is on the rim point that's nearest its place. A gland always colors the nearest point.
+- Rhythms and pigment count steps, so a spurt stretches ribs and patterns.
+- Pigment spreads, and waves run, from point to point. With more detail, they cover less of the rim.
+- A shell stops with `too_large` before any coordinate passes 1e30, and with `too_fine` before its
+  opening or its advance is under a ten-millionth of its size. It stops one step early, since a ring's
+  normals depend on the next ring.
