@@ -1,0 +1,113 @@
+// Compares `rim_at` with the model, with every kind of setting at work at once.
+
+import vectors { vec2 }
+import ../shells { Growth, Opening, Recipe, Rhythm, Ribs, Spines, Spurts }
+import ./helpers { rectangle }
+import ./model/rims { rims_of }
+
+type Notch = Int where 0 <= it <= 4
+type SignedNotch = Int where -4 <= it <= 4
+type Beats = (Notch, Notch, Notch)
+
+data Path { advance: Notch, widening: Notch, turn: Notch, drop: SignedNotch, twist: SignedNotch }
+
+fn rhythm_of(beats: Beats) -> Rhythm {
+  (extra, rest, start) = beats
+  Rhythm { period: 1 + extra + rest, lasts: 1 + extra, start }
+}
+
+fn follows_the_model(recipe: Recipe, last: Size) -> Bool {
+  for step, expected in rims_of(recipe, last) {
+    rim = recipe.rim_at(step)
+    if rim.size != expected.size { return false }
+    for i, point in expected {
+      if not (rim[i] - point).length().is_near(0.0, 1e-9 * (1.0 + point.length())) { return false }
+    }
+  }
+
+  true
+}
+
+test "every rim is where the model puts it" (
+  path: Path,
+  is_left_handed: Bool,
+  is_clockwise: Bool,
+  ribs: (Beats, SignedNotch)?,
+  spines: (Beats, Notch, Notch)?,
+  spurts: (Beats, Notch, SignedNotch)?,
+) {
+  corners = [vec2(0.0, 0.0), vec2(3.1, 1.0), vec2(0.2, 2.3), vec2(1.1, 1.0)]
+  var recipe = Recipe {
+    opening: Opening.polygon(if is_clockwise { corners.reversed() } else { corners }, 9),
+    growth: Growth {
+      advance: 0.1 + 0.3 * F64(path.advance),
+      widening: 1.0 + 0.03 * F64(path.widening),
+      turn: 7.5 * F64(path.turn),
+      drop: 0.1 * F64(path.drop),
+      twist: 11.0 * F64(path.twist),
+      is_left_handed,
+    },
+    spurts: spurts.map(((beats, pace, flare)) => {
+      Spurts { rhythm: rhythm_of(beats), pace: 1.0 + 0.5 * F64(pace), flare: 0.2 * F64(flare) }
+    }),
+  }
+
+  if ribs is some((beats, height)) {
+    recipe.ribs.push(Ribs { rhythm: rhythm_of(beats), height: 0.2 * F64(height) })
+  }
+
+  if spines is some((beats, place, width)) {
+    rhythm = rhythm_of(beats)
+    recipe.spines.push(Spines {
+      rhythm,
+      place: F64(place) / 4.0,
+      width: F64(width) / 4.0,
+      length: 1.5,
+    })
+  }
+
+  expect follows_the_model(recipe, 12)
+}
+
+test "several rows of ribs and spines combine with a twist, a pillar and spurts" {
+  rhythm = Rhythm { period: 7, lasts: 5, start: 1 }
+  recipe = Recipe {
+    opening: Opening.ellipse(4.0, 3.0, 17),
+    growth: Growth { ..Growth.coil(20, widening: 2.0, radius: 1.0, drop: 1.5), twist: 9.0 },
+    ribs: [Ribs { rhythm, height: 0.3 }, Ribs { rhythm: Rhythm { period: 2 }, height: -0.1 }],
+    spines: [
+      Spines { rhythm, place: 0.1, width: 0.4, length: 2.0 },
+      Spines { rhythm: Rhythm { period: 3 }, place: 0.2, width: 0.3, length: 1.0 },
+    ],
+    spurts: Spurts { rhythm: Rhythm { period: 4, lasts: 3 }, pace: 2.5, flare: 0.2 },
+  }
+
+  expect follows_the_model(recipe, 100)
+}
+
+test "a spurt twists the opening as that many plain steps would" {
+  plain = Recipe {
+    opening: Opening.polygon(rectangle(2.0, 1.0), 4),
+    growth: Growth { advance: 1.0, twist: 10.0 },
+  }
+
+  hurried = Recipe { ..plain, spurts: Spurts { rhythm: Rhythm { period: 1 }, pace: 3.0 } }
+  expect hurried.rim_at(2) == plain.rim_at(6)
+}
+
+// Trimming relies on this. It looks only at the rims, and not at how the pillar is worked out.
+test "no point of a rim moves backward, even at the pillar in a spurt" {
+  recipe = Recipe {
+    opening: Opening.polygon(rectangle(40.0, 2.0), 4),
+    growth: Growth { advance: 0.2, widening: each(1.0, 1.1, 1.5), turn: each(1.0, 22.5) },
+    spurts: Spurts { rhythm: Rhythm { period: 2 }, pace: each(1.0, 4.0) },
+  }
+
+  for step in 1..5 {
+    (back, front) = (recipe.rim_at(step - 1), recipe.rim_at(step))
+    for (rim, other, side) in [(back, front, 1.0), (front, back, -1.0)] {
+      forward = (rim[3] - rim[0]).cross(rim[3] - rim[2]) * side
+      expect other.all(point => (point - rim[0]).dot(forward) > 0.0)
+    }
+  }
+}
