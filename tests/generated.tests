@@ -7,7 +7,7 @@ import ../shells {
   grow,
 }
 import ./helpers { rectangle }
-import ./model { judge }
+import ./model/trimming { judge }
 
 type Outline = oval | square | wedge | crescent
 type Notch = Int where 0 <= it <= 4

@@ -1,6 +1,7 @@
 import vectors { vec3 }
 import ../shells { Growth, Opening, Recipe, Shell, grow }
-import ./helpers { area_vector, corners_of, rectangle }
+import ./helpers { rectangle }
+import ./model/triangles { area_vector, corners_of }
 
 fn horn() -> Recipe {
   Recipe {

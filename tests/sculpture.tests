@@ -1,7 +1,7 @@
 import vectors { vec3 }
 import ../shells { Growth, Opening, Recipe, Rhythm, Ribs, Shell, Spines, Spurts, grow }
 import ./helpers { rectangle }
-import ./model { judge }
+import ./model/trimming { judge }
 
 // A straight tube of radius 1.
 fn tube() -> Recipe {

@@ -1,6 +1,7 @@
 import ../shells { Growth, Opening, Recipe, grow }
-import ./helpers { area_vector, corners_of, rectangle }
-import ./model { judge }
+import ./helpers { rectangle }
+import ./model/triangles { area_vector, corners_of }
+import ./model/trimming { judge }
 
 fn snail() -> Recipe {
   Recipe {

@@ -1,0 +1,49 @@
+// The triangles of a mesh and of an untrimmed band, for the models to compare.
+
+import shells { Face, Mesh, Recipe, Vector }
+import extra/space/shapes { closest_point_on_triangle }
+import ./rims { runs_counterclockwise }
+
+pub type Triangle = [Vector; 3]
+
+pub fn corners_of(mesh: Mesh, face: Face) -> Triangle {
+  [a, b, c] = face.corners
+  [mesh.vertices[a].position, mesh.vertices[b].position, mesh.vertices[c].position]
+}
+
+// It's as long as the triangle's area, and points out of its counterclockwise side.
+pub fn area_vector(corners: Triangle) -> Vector {
+  (corners[1] - corners[0]).cross(corners[2] - corners[0]) / 2
+}
+
+pub fn distance_to(point: Vector, t: Triangle) -> F64 {
+  (closest_point_on_triangle(point, t[0], t[1], t[2]) - point).length()
+}
+
+// Returns how close to a surface counts as on it, near this rim.
+pub fn margin_at(rim: [Vector]) -> F64 {
+  1e-7 * (rim.map(point => point.length()).max_by(length => length) else 0.0)
+}
+
+// Returns each side of the rim, in the direction that's counterclockwise from in front.
+pub fn sides(recipe: Recipe) -> List<(Int, Int)> {
+  count = recipe.opening.points.size
+  forward = List.filled_by(count, i => (i, (i + 1) % count))
+  if runs_counterclockwise(recipe) { forward } else { forward.map(((a, b)) => (b, a)) }
+}
+
+// Joins two rims, whose points may be positions or whole vertices.
+pub fn untrimmed_band<T: Plain>(recipe: Recipe, back: [T], front: [T]) -> List<[T; 3]> {
+  var band = List<[T; 3]>()
+  for (a, b) in sides(recipe) {
+    band.push([back[a], back[b], front[b]])
+    band.push([back[a], front[b], front[a]])
+  }
+
+  band
+}
+
+// Joins a point behind a rim to each of the rim's sides.
+pub fn cone<T: Plain>(recipe: Recipe, tip: T, rim: [T]) -> List<[T; 3]> {
+  sides(recipe).map(((a, b)) => [tip, rim[b], rim[a]])
+}

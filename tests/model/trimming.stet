@@ -1,0 +1,108 @@
+// A slow, plain judge of trimming. It shares no geometry with the package: its rims are the
+// model's, it finds what's inside by adding up solid angles, and it cuts nothing.
+
+import math { pi }
+import shells { Count, Recipe, Vector, grow }
+import ./rims { rims_of, tip_of }
+import ./triangles {
+  Triangle, area_vector, cone, corners_of, distance_to, margin_at, untrimmed_band,
+}
+
+// How many sample points were rightly kept, rightly trimmed, left inside an older turn, or lost.
+pub data Verdict { kept: Int = 0, trimmed: Int = 0, intruding: Int = 0, missing: Int = 0 }
+
+// The closed surface around what one step added, and the corners of a box that holds it.
+data Slab { surface: List<Triangle>, low: Vector, high: Vector }
+
+// Judges the last step and every `stride`th one before it, each against all the older ones.
+pub fn judge(recipe: Recipe, age: Size, stride: Count = 1) -> Verdict {
+  mesh = grow(recipe, age)
+  rims = rims_of(recipe, age)
+
+  // The slabs are kept apart, since a band that's twisted against the pillar can fold inside out,
+  // and would cancel another in a single sum.
+  var older: List<Slab> = [slab_of(cone(recipe, tip_of(recipe), rims[0]) + lid(recipe, rims[0]))]
+  var verdict = Verdict {}
+  for step in 1..=age {
+    (back, front) = (rims[step - 1], rims[step])
+    band = untrimmed_band(recipe, back, front)
+    if (age - step) % stride == 0 {
+      faces = mesh.faces.filter(face => face.step == step).map(face => corners_of(mesh, face))
+      verdict.add_step(faces, band, older, margin_at(front))
+    }
+
+    older.push(slab_of(band + lid(recipe, front) + cone(recipe, back[0], back)))
+  }
+
+  verdict
+}
+
+fn Verdict.add_step(edit self, faces: [Triangle], band: [Triangle], older: [Slab], margin: F64) {
+  for point in samples(faces) {
+    if older.any(slab => slab.holds(point) and not is_on(point, slab.surface, margin)) {
+      @intruding += 1
+    }
+  }
+
+  for point in samples(band) {
+    if is_on(point, faces, margin) {
+      @kept += 1
+    } else if older.any(slab => slab.holds(point) or slab.touches(point, margin)) {
+      @trimmed += 1
+    } else {
+      @missing += 1
+    }
+  }
+}
+
+fn lid(recipe: Recipe, rim: [Vector]) -> List<Triangle> {
+  cone(recipe, rim[0], rim).map(t => [t[0], t[2], t[1]])
+}
+
+// A point near each corner of each triangle, since a wrong cut seldom reaches the middle.
+fn samples(triangles: [Triangle]) -> List<Vector> {
+  var points = List<Vector>()
+  for t in triangles {
+    if area_vector(t).length() <= 1e-9 * (t[1] - t[0]).length_squared() { continue }
+    for i in 0..3 {
+      points.push(t[i] * 0.87 + t[(i + 1) % 3] * 0.08 + t[(i + 2) % 3] * 0.05)
+    }
+  }
+
+  points
+}
+
+fn is_on(point: Vector, triangles: [Triangle], margin: F64) -> Bool {
+  triangles.any(t => distance_to(point, t) <= margin)
+}
+
+fn slab_of(surface: List<Triangle>) -> Slab {
+  var low = surface[0][0], high = surface[0][0]
+  for t in surface {
+    for corner in t { (low, high) = (low.min(corner), high.max(corner)) }
+  }
+
+  Slab { surface, low, high }
+}
+
+fn Slab.is_near(self, point: Vector, margin: F64) -> Bool {
+  (point.max(@low).min(@high) - point).length() <= margin
+}
+
+fn Slab.touches(self, point: Vector, margin: F64) -> Bool {
+  @is_near(point, margin) and is_on(point, @surface, margin)
+}
+
+// A closed surface fills the whole view from inside it, and adds up to none of it from outside.
+fn Slab.holds(self, point: Vector) -> Bool {
+  if not @is_near(point, 0.0) { return false }
+  var half_angle = 0.0
+  for t in @surface {
+    (a, b, c) = (t[0] - point, t[1] - point, t[2] - point)
+    (la, lb, lc) = (a.length(), b.length(), c.length())
+    half_angle += a.dot(b.cross(c))
+      .atan2(la * lb * lc + a.dot(b) * lc + b.dot(c) * la + c.dot(a) * lb)
+  }
+
+  half_angle.abs() > pi
+}
