@@ -1,7 +1,12 @@
-// Grows every specimen to its full size, and checks that its mesh is sound and was never changed.
+// Grows every specimen to its full size, and checks that its mesh is sound, was never changed and
+// is trimmed as the model says.
 
 import shells { Shell }
 import specimens { Specimen }
+import ../tests/model/trimming { judge }
+
+// The model is slow, so it judges one ring in this many. No specimen has a rhythm with this period.
+const stride = 23
 
 fn main() -> u8 {
   var status: u8 = 0
@@ -28,5 +33,8 @@ fn fault_of(specimen: Specimen) -> Str? {
     if not vertex.normal.length().is_near(1.0, 1e-9) { return "a normal isn't a unit long" }
   }
 
+  verdict = judge(specimen.recipe(), specimen.adult_age, stride)
+  if verdict.intruding > 0 { return "a face lies inside an older turn" }
+  if verdict.missing > 0 { return "the surface has a hole" }
   none
 }

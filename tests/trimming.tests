@@ -1,4 +1,4 @@
-import ../shells { Growth, Opening, Recipe, grow }
+import ../shells { Growth, Opening, Recipe, Rhythm, Ribs, grow }
 import ./helpers { rectangle }
 import ./model/triangles { area_vector, corners_of }
 import ./model/trimming { judge }
@@ -27,6 +27,35 @@ test "a snail loses just what's inside its older turns" {
   )
   expect verdict.intruding == 0 and verdict.missing == 0
   expect verdict.kept > 500 and verdict.trimmed > 50
+}
+
+test "a long shell is trimmed against turns that are many steps older" {
+  steps = each(31, 64, 150)
+  growth = Growth.coil(steps, widening: 1.7, radius: 1.3, drop: each(1.5, 0.0, -0.7))
+  verdict = judge(Recipe { ..snail(), growth }, steps * 2 + 20)
+  expect verdict.intruding == 0 and verdict.missing == 0 and verdict.trimmed > steps
+}
+
+test "a turn is trimmed against all the turns that it reaches, and not just the last" {
+  // Every third turn swells, and stands out through the two turns that follow.
+  recipe = Recipe {
+    opening: Opening.ellipse(2.0, 2.4, 7),
+    growth: Growth.coil(25, widening: 1.05, radius: 3.0, drop: 0.4),
+    ribs: [Ribs { rhythm: Rhythm { period: 75, lasts: 25 }, height: 1.2 }],
+  }
+
+  verdict = judge(recipe, 130)
+  expect verdict.intruding == 0 and verdict.missing == 0 and verdict.trimmed > 1000
+}
+
+test "a shell is trimmed alike at any size" {
+  scale = each(1e-20, 1e-6, 1e6, 1e20)
+  recipe = Recipe {
+    opening: Opening.ellipse(2.0 * scale, 2.4 * scale, 7),
+    growth: Growth.coil(9, widening: 1.7, radius: 1.3 * scale, drop: 1.5 * scale),
+  }
+
+  expect judge(recipe, 22) == judge(snail(), 22)
 }
 
 test "turns that don't touch lose nothing" {
