@@ -1,8 +1,9 @@
 // Grows every specimen to its full size, and checks that its mesh is sound, was never changed and
-// is trimmed as the model says.
+// is trimmed and shaded as the models say.
 
 import shells { Shell }
 import specimens { Specimen }
+import ../tests/model/looks { looks_of }
 import ../tests/model/trimming { judge }
 
 // The model is slow, so it judges one ring in this many. No specimen has a rhythm with this period.
@@ -36,5 +37,9 @@ fn fault_of(specimen: Specimen) -> Str? {
   verdict = judge(specimen.recipe(), specimen.adult_age, stride)
   if verdict.intruding > 0 { return "a face lies inside an older turn" }
   if verdict.missing > 0 { return "the surface has a hole" }
+  if looks_of(specimen.recipe(), specimen.adult_age, stride).faults.first() is some(fault) {
+    return fault.name
+  }
+
   none
 }

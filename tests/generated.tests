@@ -7,6 +7,7 @@ import ../shells {
   grow,
 }
 import ./helpers { rectangle }
+import ./model/looks { looks_of }
 import ./model/trimming { judge }
 
 type Outline = oval | square | wedge | crescent
@@ -72,6 +73,10 @@ test "a small shell loses just what's inside its older turns" (dials: Dials) {
   set_time_limit(120s)
   verdict = judge(small_recipe(dials), 14)
   expect verdict.intruding == 0 and verdict.missing == 0
+}
+
+test "each face of a small shell looks as the untrimmed surface does there" (dials: Dials) {
+  expect looks_of(small_recipe(dials), 14).faults == []
 }
 
 test "a twisted band that folds over at the pillar is trimmed like any other" {
