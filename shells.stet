@@ -16,6 +16,15 @@ import ./parts/waves
 
 // Returns the mesh of a shell that has grown for `age` steps. To watch one grow, keep a Shell.
 pub fn grow(recipe: Recipe, age: Size) -> Mesh fails CannotGrow {
+  claim if succeeds {
+    every face in result.faces {
+      face.step <= age and every corner in face.corners { corner < result.vertices.size }
+    }
+  }
+
+  // It's refused only if a rim is, and a ring needs the rim after it too.
+  claim succeeds == recipe.has_rims_to(age + 1)
+
   var grown = Shell.new(recipe)
   grown.grow_to(age)
   grown.mesh()

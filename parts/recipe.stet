@@ -56,6 +56,13 @@ pub fn Recipe.rim_at(self, step: Size) -> List<Vector> fails CannotGrow {
   rim
 }
 
+// Whether `rim_at` gives a rim for each step up to and including `last`.
+pub spec fn Recipe.has_rims_to(self, last: Int) -> Bool {
+  every step: Size {
+    if step <= last { @rim_at(step) succeeds }
+  }
+}
+
 internal fn Recipe.frame_at(self, step: Size) -> Frame { @growth.frame_at(@time_at(step)) }
 
 // The point behind the first rim that closes the shell.

@@ -17,7 +17,12 @@ const closeness = 1e-10
 pub type Shell { history: History, lip: Lip }
   claim @history.steps() > 0
   claim are_all_below(@lip.numbers, @history.vertices.size)
-  claim every method { @keeps(old self) }
+  claim @recipe().has_rims_to(@age() + 1)
+  claim every method {
+    @keeps(old self) and identical(@recipe(), (old self).recipe())
+  }
+
+pub spec fn Shell.recipe(self) -> Recipe { @lip.recipe }
 
 // Whether all that the earlier shell had laid is still here, unchanged and in the same places.
 spec fn Shell.keeps(self, earlier: Shell) -> Bool {
@@ -41,6 +46,8 @@ type Lip {
 
 // Starts a shell at age 0, which is a pointed tip that ends in the first rim.
 pub fn Shell.new(recipe: Recipe) -> Shell fails CannotGrow {
+  claim succeeds == recipe.has_rims_to(1)
+  claim if succeeds { identical(result.recipe(), recipe) }
   claim if succeeds {
     result.age() == 0 and every face in result.faces() { face.step == 0 }
   }
@@ -60,6 +67,7 @@ pub fn Shell.age(self) -> Size { @history.steps() - 1 }
 
 // Adds one ring. If it fails, the shell is as it was.
 pub fn Shell.grow(edit self) fails CannotGrow {
+  claim succeeds == @recipe().has_rims_to((old self).age() + 2)
   claim if fails { identical(self, old self) } else { @age() == (old self).age() + 1 }
   claim every face in @faces()[(old self).faces().size..] { face.step == @age() }
 
@@ -69,6 +77,7 @@ pub fn Shell.grow(edit self) fails CannotGrow {
 
 // Grows until the shell is at least that old. If it fails, the shell keeps the steps that worked.
 pub fn Shell.grow_to(edit self, age: Size) fails CannotGrow {
+  claim succeeds == @recipe().has_rims_to(age + 1)
   claim if succeeds { @age() == max(age, (old self).age()) }
 
   while @age() < age { @grow() }
@@ -100,6 +109,8 @@ pub fn Shell.mesh_at(self, age: Size) -> Mesh? {
 fn Lip.advance(edit self, step: Size, vertex_count: Size) -> Patch fails CannotGrow {
   proved require are_all_below(@numbers, vertex_count)
 
+  claim succeeds == (@recipe.rim_at(step) succeeds and @recipe.rim_at(step + 1) succeeds)
+  claim identical(@recipe, old @recipe)
   claim if fails { identical(self, old self) }
   claim if succeeds {
     result.first_number == vertex_count
