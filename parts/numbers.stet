@@ -15,9 +15,25 @@ pub type Vector = vectors.Vec3<F64>
 // drawing, and to square an area without overflow.
 pub const max_coordinate = 1e30
 
+// Whether each coordinate is a number that's no farther from 0 than `limit`.
+pub spec fn is_within(point: Vector, limit: F64) -> Bool {
+  point.x.abs() <= limit and point.y.abs() <= limit and point.z.abs() <= limit
+}
+
 // Returns the largest coordinate of any of the points, ignoring its sign.
 pub fn reach(points: [Vector]) -> F64 {
+  claim if points.all(point => point.is_finite()) {
+    every point in points { is_within(point, result) }
+  }
+
   var largest = 0.0
-  for point in points { largest = max(largest, point.max_abs_component()) }
+  for i, point in points {
+    invariant if points.all(each => each.is_finite()) {
+      largest >= 0.0 and every done in points[..i] { is_within(done, largest) }
+    }
+
+    largest = max(largest, point.max_abs_component())
+  }
+
   largest
 }

@@ -3,7 +3,7 @@
 import vectors { vec2 }
 import ./growth { Frame, Growth, max_turn }
 import ./mesh { Color }
-import ./numbers { Vector, max_coordinate, reach }
+import ./numbers { Vector, is_within, max_coordinate, reach }
 import ./opening { Opening }
 import ./pigment { Pigment }
 import ./sculpture { Ribs, Spines, Spurts }
@@ -35,6 +35,13 @@ const finest_detail = 1e-7
 
 // Returns the whole rim at a step, with nothing trimmed. It has a point for each of the opening's.
 pub fn Recipe.rim_at(self, step: Size) -> List<Vector> fails CannotGrow {
+  claim never panics
+  claim terminates
+  claim if succeeds { result.size == @opening.points.size }
+  claim if succeeds {
+    every point in result { is_within(point, 1e30) }
+  }
+
   pace = @spurts?.pace else 1.0
   if @growth.turn * pace > max_turn { fail :turns_too_fast }
 

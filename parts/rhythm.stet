@@ -18,8 +18,8 @@ internal fn Rhythm.swell(self, step: Size) -> F64 {
   F64(min(phase + 1, @lasts - phase)) / F64(@lasts.ceil_div(2))
 }
 
-// Counts the active steps before this one.
-internal fn Rhythm.active_before(self, step: Size) -> Int {
-  elapsed = max(step - @start, 0)
+// Counts the active steps up to and including this one.
+internal fn Rhythm.active_through(self, step: Size) -> Int {
+  elapsed = max(step + 1 - @start, 0)
   elapsed / @period * @lasts + min(elapsed % @period, @lasts)
 }

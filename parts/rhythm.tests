@@ -10,7 +10,7 @@ test "active steps are counted as they would be one by one" {
   rhythm = Rhythm { period: each(3, 7), lasts: each(1, 3), start: each(0, 9) }
   var active = 0
   for step in 0..30 {
-    expect rhythm.active_before(step) == active
     if rhythm.phase(step) is not none { active += 1 }
+    expect rhythm.active_through(step) == active
   }
 }

@@ -36,7 +36,7 @@ internal fn Spurts.scale_at(self, step: Size) -> F64 {
 // Returns how many steps' worth of growing the spurts have added, up to and including this step.
 // Step 0 only makes the tip, so it can't be hurried.
 internal fn Spurts.time_gained(self, step: Size) -> F64 {
-  F64(@rhythm.active_before(step + 1) - @rhythm.active_before(1)) * (@pace - 1.0)
+  F64(@rhythm.active_through(step) - @rhythm.active_through(0)) * (@pace - 1.0)
 }
 
 // Moves the points of `outline`, which are the opening's, to where this step has them.

@@ -52,6 +52,7 @@ pub fn Shell.new(recipe: Recipe) -> Shell fails CannotGrow {
     result.age() == 0 and every face in result.faces() { face.step == 0 }
   }
 
+  prove recipe.has_rims_to(1) == (recipe.rim_at(0) succeeds and recipe.rim_at(1) succeeds)
   plane = Plane { point: recipe.tip(), normal: recipe.frame_at(0).forward }
   tip = Vertex { position: plane.point, normal: -plane.normal, color: recipe.color }
   stains = recipe.pigments.map(pigment => Stain(pigment, recipe.opening))

@@ -106,3 +106,8 @@ test "an old spine pierces the next turn, which is cut to fit around it" {
   expect judge(smooth, 16).trimmed == 0
   expect grow(recipe, 16).vertices.map(vertex => vertex.position).has(recipe.rim_at(3)[6])
 }
+
+test "the very last step that a Size can name is refused like any other that's too far" {
+  recipe = Recipe { ..tube(), spurts: Spurts { rhythm: Rhythm { period: 2 }, pace: 2.0 } }
+  expect recipe.rim_at(1 << 56) fails :too_fine
+}
