@@ -32,8 +32,11 @@ pub fn Growth.coil(
   steps = F64(steps_per_turn)
   rate = widening.ln() / steps
   turn = 360.0 / steps
+
+  // An advance that doesn't fit in a float is far past what a shell may have. The nearest one that
+  // fits is too, so growing refuses it with the right reason.
   Growth {
-    advance: radius * turn.to_radians(),
+    advance: (radius * turn.to_radians()).clamp(F64.smallest_normal(), F64.max_value()),
     widening: rate.exp(),
     turn,
     drop: drop / distance_covered(rate, steps),

@@ -3,8 +3,8 @@
 
 import vectors { vec2 }
 import ../shells {
-  Color, Gland, Growth, Mesh, Opening, Pigment, Recipe, Rhythm, Ribs, Shell, Spines, Spurts, Waves,
-  grow,
+  AtLeastOne, Color, Finite, Gland, Growth, Mesh, Opening, Pigment, Positive, Recipe, Rhythm, Ribs,
+  Shell, Spines, Spurts, StepsPerTurn, Waves, grow,
 }
 import ./helpers { rectangle }
 import ./model/looks { looks_of }
@@ -135,4 +135,15 @@ test "wild pigment moves no vertex" (dials: Dials, pigment: Pigment) {
   expect after.faces == before.faces
   expect after.vertices.map(vertex => vertex.position)
     == before.vertices.map(vertex => vertex.position)
+}
+
+test "a wild coil is refused or gives a sound mesh" (
+  dials: Dials,
+  steps_per_turn: StepsPerTurn,
+  widening: AtLeastOne,
+  radius: Positive,
+  drop: Finite,
+) {
+  growth = Growth.coil(steps_per_turn, widening, radius, drop)
+  expect is_sound(grow(Recipe { ..small_recipe(dials), growth }, 8) catch _ { return })
 }

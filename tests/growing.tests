@@ -86,3 +86,10 @@ test "a shell that would outgrow its numbers stops, and keeps what it has" {
 test "steps that are too fine or too coarse for the opening are refused" {
   expect Shell(Recipe { ..horn(), growth: Growth { advance: each(1e-9, 1e9) } }) fails :too_fine
 }
+
+test "a coil whose advance doesn't fit in a float is refused" {
+  huge = Growth.coil(4, widening: 1.0, radius: F64.max_value())
+  tiny = Growth.coil(400, widening: 1.0, radius: 5e-324)
+  expect Shell(Recipe { ..horn(), growth: huge }) fails :too_large
+  expect Shell(Recipe { ..horn(), growth: tiny }) fails :too_fine
+}
