@@ -16,6 +16,14 @@ import ./parts/waves
 
 // Returns the mesh of a shell that has grown for `age` steps. To watch one grow, keep a Shell.
 pub fn grow(recipe: Recipe, age: Size) -> Mesh fails CannotGrow {
+  // It's the mesh that any Shell has at that age, and it begins with each younger one.
+  claim if succeeds { identical(some(result), shell.mesh_for(recipe, age)) }
+  claim if succeeds {
+    every younger in 0..=age {
+      shell.mesh_for(recipe, younger) is some(start) and start.begins(result.vertices, result.faces)
+    }
+  }
+
   claim if succeeds {
     every face in result.faces {
       face.step <= age and every corner in face.corners { corner < result.vertices.size }

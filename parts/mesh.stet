@@ -32,3 +32,11 @@ pub type Corners = [Size; 3]
 pub data Face { corners: Corners, step: Size }
 
 pub data Mesh { vertices: List<Vertex>, faces: List<Face> }
+
+// Whether this mesh's vertices and faces are the first of these, unchanged.
+pub spec fn Mesh.begins(self, vertices: [Vertex], faces: [Face]) -> Bool {
+  @vertices.size <= vertices.size
+    and @faces.size <= faces.size
+    and identical(@vertices, vertices[..@vertices.size])
+    and @faces == faces[..@faces.size]
+}

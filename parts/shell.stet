@@ -1,5 +1,7 @@
 // A shell that grows one ring at a time.
 
+part stages
+
 import ./band { Band }
 import ./history { History, are_below }
 import ./mesh { Face, Mesh, Vertex }
@@ -18,6 +20,12 @@ pub type Shell { history: History, lip: Lip }
   claim @history.steps() > 0
   claim are_all_below(@lip.numbers, @history.vertices.size)
   claim @recipe().has_rims_to(@age() + 1)
+  // Nothing but its recipe and its age decides what a shell holds.
+  claim identical(
+    stage_of(@recipe(), @history.steps()),
+    some(Stage { history: @history, lip: @lip }),
+  )
+  claim every age in 0..=@age() { identical(@mesh_at(age), mesh_for(@recipe(), age)) }
   claim every method {
     @keeps(old self) and identical(@recipe(), (old self).recipe())
   }
@@ -32,6 +40,12 @@ spec fn Shell.keeps(self, earlier: Shell) -> Bool {
     and identical(@vertices()[..earlier.vertices().size], earlier.vertices())
     and @faces()[..earlier.faces().size] == earlier.faces()
     and every age in 0..=earlier.age() { identical(@mesh_at(age), earlier.mesh_at(age)) }
+}
+
+// The one mesh that a recipe has at an age, however a shell got there.
+pub spec fn mesh_for(recipe: Recipe, age: Size) -> Mesh? {
+  stage = try stage_of(recipe, age + 1)
+  stage.history.mesh_at(age)
 }
 
 // The growing edge. It makes each step's faces, and can't reach the ones that are already laid.
@@ -53,13 +67,13 @@ pub fn Shell.new(recipe: Recipe) -> Shell fails CannotGrow {
   }
 
   prove recipe.has_rims_to(1) == (recipe.rim_at(0) succeeds and recipe.rim_at(1) succeeds)
-  plane = Plane { point: recipe.tip(), normal: recipe.frame_at(0).forward }
-  tip = Vertex { position: plane.point, normal: -plane.normal, color: recipe.color }
-  stains = recipe.pigments.map(pigment => Stain(pigment, recipe.opening))
-  var lip = Lip { recipe, solid: Solid(), stains, plane, rim: [tip], numbers: [none] }
-  var history = History.new()
-  patch = lip.advance(0, 0)
-  history.add_step(patch.vertices, patch.triangles)
+  var history = History.new(), lip = Lip(recipe)
+  spec first = Stage { history, lip }
+  prove identical(first_stage(recipe), some(first))
+  prove identical(stage_of(recipe, 0), some(first))
+  lay_step(edit history, edit lip)
+  prove identical(next_stage(first), some(Stage { history, lip }))
+  prove identical(stage_of(recipe, 1), some(Stage { history, lip }))
   Shell { history, lip }
 }
 
@@ -72,8 +86,7 @@ pub fn Shell.grow(edit self) fails CannotGrow {
   claim if fails { identical(self, old self) } else { @age() == (old self).age() + 1 }
   claim every face in @faces()[(old self).faces().size..] { face.step == @age() }
 
-  patch = @lip.advance(@history.steps(), @history.vertices.size)
-  @history.add_step(patch.vertices, patch.triangles)
+  lay_step(edit @history, edit @lip)
 }
 
 // Grows until the shell is at least that old. If it fails, the shell keeps the steps that worked.
@@ -97,6 +110,13 @@ pub fn Shell.mesh(self) -> Mesh {
 // Returns the mesh as it was at that age, or none if the shell isn't that old yet.
 pub fn Shell.mesh_at(self, age: Size) -> Mesh? {
   claim (result is not none) == (age <= @age())
+
+  // It's the start of today's mesh, with all the faces of that step and the earlier ones.
+  claim if result is some(mesh) {
+    mesh.begins(@vertices(), @faces())
+      and every i, face in @faces() { (i < mesh.faces.size) == (face.step <= age) }
+  }
+
   claim if result is some(mesh) {
     every face in mesh.faces {
       face.step <= age and are_below(face.corners, mesh.vertices.size)
@@ -104,6 +124,30 @@ pub fn Shell.mesh_at(self, age: Size) -> Mesh? {
   }
 
   @history.mesh_at(age)
+}
+
+fn lay_step(edit history: History, edit lip: Lip) fails CannotGrow {
+  proved require are_all_below(lip.numbers, history.vertices.size)
+
+  spec step = (old history).steps()
+
+  claim succeeds == (lip.recipe.rim_at(step) succeeds and lip.recipe.rim_at(step + 1) succeeds)
+  claim identical(lip.recipe, old lip.recipe)
+  claim if fails { identical(history, old history) and identical(lip, old lip) }
+  claim if succeeds {
+    history.steps() == step + 1 and are_all_below(lip.numbers, history.vertices.size)
+  }
+
+  patch = lip.advance(history.steps(), history.vertices.size)
+  history.add_step(patch.vertices, patch.triangles)
+}
+
+// Before step 0, the tip stands in for the rim.
+fn Lip.new(recipe: Recipe) -> Lip {
+  plane = Plane { point: recipe.tip(), normal: recipe.frame_at(0).forward }
+  tip = Vertex { position: plane.point, normal: -plane.normal, color: recipe.color }
+  stains = recipe.pigments.map(pigment => Stain(pigment, recipe.opening))
+  Lip { recipe, solid: Solid(), stains, plane, rim: [tip], numbers: [none] }
 }
 
 // Moves on to the rim of `step`, and returns what that adds to a mesh of `vertex_count` vertices.
