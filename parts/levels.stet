@@ -12,6 +12,17 @@ internal fn spread(levels: [Level], rate: Level) -> List<Level> {
   claim result.size == levels.size and result.sum() == levels.sum()
   claim if rate == 0 { result == levels }
 
+  // Each point goes that far toward the mean, give or take what its two flows lose to rounding.
+  claim every i, level in levels {
+    (3 * full * (result[i] - level) - rate * (neighbors_total(levels, i) - 2 * level)).abs()
+      < 2 * 3 * full
+  }
+
+  // A clean point stays clean unless pigment is right beside it.
+  claim every i, level in levels {
+    if level + neighbors_total(levels, i) == 0 { result[i] == 0 }
+  }
+
   var evened = List<Level>()
   for i, level in levels {
     invariant evened.sum()
@@ -26,6 +37,13 @@ internal fn spread(levels: [Level], rate: Level) -> List<Level> {
   }
 
   evened
+}
+
+spec fn neighbors_total(levels: [Level], i: Int) -> Int {
+  require 0 <= i < levels.size
+
+  levels[if i == 0 { levels.size - 1 } else { i - 1 }]
+    + levels[if i == levels.size - 1 { 0 } else { i + 1 }]
 }
 
 // Returns how much moves to a point from the one before it. It's negative if it goes the other way.

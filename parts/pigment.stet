@@ -35,9 +35,29 @@ internal fn Stain.new(pigment: Pigment, opening: Opening) -> Stain {
 }
 
 internal fn Stain.advance(edit self, opening: Opening, step: Size) {
+  spec is_fed = (old @fronts) is not none
+    or (old @pigment).glands.any(gland => gland.rhythm.phase(step) is not none)
+
+  // With no waves and no gland at work, none is made, and none is lost unless it fades.
+  claim if not is_fed { @levels.sum() <= (old @levels).sum() }
+  claim if not is_fed and @pigment.fade == 0.0 { @levels.sum() == (old @levels).sum() }
+
   fade = level_of(@pigment.fade)
   @levels = spread(@levels, level_of(@pigment.spread)).map(level => faded(level, fade))
-  for gland in @pigment.glands { gland.secrete(opening, step, edit @levels) }
+  prove if @pigment.fade == 0.0 { fade == 0 }
+  spec evened = spread(old @levels, level_of(@pigment.spread))
+  prove if fade == 0 { @levels == evened }
+  prove @levels.sum() <= evened.sum() by {
+    sum_le(evened, level => faded(level, fade), level => level)
+  }
+
+  spec unfed = @levels
+  for gland in @pigment.glands {
+    invariant is_fed or @levels == unfed
+
+    gland.secrete(opening, step, edit @levels)
+  }
+
   if edit @fronts is some(fronts) {
     fronts.advance()
     for point, edit level in @levels {
@@ -57,6 +77,8 @@ internal fn color_at(point: Size, ground: Color, stains: [Stain]) -> Color {
 }
 
 fn Gland.secrete(self, opening: Opening, step: Size, edit levels: [Level]) {
+  claim if @rhythm.phase(step) is none { levels == old levels }
+
   if @rhythm.phase(step) is none { return }
   first = @place + @drift.floor_mod(1.0) * F64(step)
   copies = F64(@copies)
