@@ -1,4 +1,7 @@
+import vectors { vec2 }
 import ../shells { Color, Gland, Growth, Opening, Pigment, Recipe, Rhythm, Shell, Waves, grow }
+import ./model/looks { ring_colors }
+import ./model/stains { colors_of, levels }
 
 // A black tube with 8 points around its rim.
 fn tube(pigments: List<Pigment>) -> Recipe {
@@ -107,4 +110,58 @@ test "waves depend on their chance and their seed alone" {
   expect grow(wavy(0.3, 1), 30) == grow(wavy(0.3, 1), 30)
   expect grow(wavy(0.3, 1), 30) != grow(wavy(0.3, 2), 30)
   expect grow(wavy(0.0, 1), 30) == grow(tube([]), 30)
+}
+
+type Notch = Int where 0 <= it <= 4
+
+data GlandDials { place: Notch, width: Notch, copies: Notch, drift: Notch, rest: Notch }
+
+data PigmentDials {
+  color: Color,
+  glands: (GlandDials?, GlandDials?),
+  waves: (Notch, Int)?,
+  spread: Notch,
+  fade: Notch,
+}
+
+fn pigment_of(dials: PigmentDials) -> Pigment {
+  Pigment {
+    color: dials.color,
+    glands: [dials.glands.0, dials.glands.1].filter_map(gland => gland.map(gland_of)),
+    waves: dials.waves.map(((chance, seed)) => Waves { chance: 0.03 * F64(chance), seed }),
+    spread: F64(dials.spread) / 4.0,
+    fade: F64(dials.fade * dials.fade) / 16.0,
+  }
+}
+
+// The place isn't round, so that no gland's edge is right on a point, where rounding decides.
+fn gland_of(dials: GlandDials) -> Gland {
+  Gland {
+    place: 0.01234 + 0.23 * F64(dials.place),
+    width: 0.07 * F64(dials.width),
+    copies: 1 + dials.copies,
+    drift: 0.61 * F64(dials.drift - 2),
+    rhythm: Rhythm { period: 2 + 3 * dials.rest, lasts: 2, start: dials.rest },
+  }
+}
+
+test "every ring has the model's colors, on a rim whose points are unevenly spaced" (
+  ground: Color,
+  under: PigmentDials,
+  over: PigmentDials,
+) {
+  corners = [vec2(0.0, 0.0), vec2(5.0, 0.0), vec2(5.0, 0.3), vec2(4.1, 0.5), vec2(0.0, 2.0)]
+  recipe = Recipe {
+    ..tube([pigment_of(under), pigment_of(over)]),
+    opening: Opening.polygon(corners, 7),
+    color: ground,
+  }
+
+  expected = colors_of(recipe, 20)
+  for step, ring in ring_colors(recipe, 20) {
+    // A half is for rounding to a byte, and the rest is for keeping amounts in millionths.
+    for i, color in ring {
+      expect (levels(color) - expected[step][i]).max_abs_component() <= 0.52
+    }
+  }
 }

@@ -4,6 +4,7 @@
 import shells { Color, Count, Growth, Recipe, Shell, Vector, Vertex, grow }
 import vectors { vec3 }
 import ./rims { Rim, rims_of, runs_counterclockwise, tip_of }
+import ./stains { levels }
 import ./triangles { Triangle, area_vector, cone, distance_to, margin_at, untrimmed_band }
 
 // How many faces are whole and right, and how many are cut and right. The rest say what's wrong.
@@ -154,5 +155,3 @@ fn is_corner(point: Vector, wall: Wall, margin: F64) -> Bool {
 }
 
 fn shape_of(wall: Wall) -> Triangle { [wall[0].position, wall[1].position, wall[2].position] }
-
-fn levels(color: Color) -> Vector { vec3(F64(color.red), F64(color.green), F64(color.blue)) }
