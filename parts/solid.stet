@@ -160,11 +160,18 @@ fn Slab.encloses(self, point: Vector, edit found: List<Int>) -> Bool {
   found.sum(wall => @walls[wall].crossing_above(point)) != 0
 }
 
-// If this is false, a shape with this footprint and box at most touches one of the slab's ends.
+// If this is false, a shape with this footprint and box at most stands on one of the slab's ends.
 fn Slab.may_overlap(self, footprint: [Vector], box: Box, tolerance: F64) -> Bool {
   @box.intersects(box)
-    and footprint.any(corner => @back.height_of(corner) > tolerance)
-    and footprint.any(corner => @front.height_of(corner) < -tolerance)
+    and (footprint.any(corner => @back.height_of(corner) > tolerance)
+      or lies_in(@back, footprint, tolerance))
+    and (footprint.any(corner => @front.height_of(corner) < -tolerance)
+      or lies_in(@front, footprint, tolerance))
+}
+
+// A shape that lies flat between two slabs reaches into neither, but it's inside the solid.
+fn lies_in(plane: Plane, footprint: [Vector], tolerance: F64) -> Bool {
+  footprint.all(corner => plane.height_of(corner).abs() <= tolerance)
 }
 
 fn box_of(triangle: Triangle) -> Box { Box.from_points([triangle.a, triangle.b, triangle.c]) }

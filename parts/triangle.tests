@@ -64,4 +64,11 @@ test "a point under a shared edge counts once" {
   expect floor.crossing_above(point) + other.crossing_above(point) == 1
 }
 
+test "a point under a shared corner, or level with one, counts once" {
+  ring = [(2, 0, 0), (0, 0, -2), (-2, 0, 0), (0, 0, 2)].map(spot => point_at(spot))
+  fan = List.filled_by(4, i => Triangle { a: Vector.zero(), b: ring[i], c: ring[(i + 1) % 4] })
+  point = vec3(each(-0.5, 0.0, 0.5), -1.0, each(-0.5, 0.0, 0.5))
+  expect fan.map(triangle => triangle.crossing_above(point)).sorted() == [0, 0, 0, 1]
+}
+
 expect Triangle { ..floor, c: vec3(1e-12, 0.0, 2.0) }.plane(1e-9) is none

@@ -1,6 +1,6 @@
-import ../shells { Growth, Opening, Recipe, Rhythm, Ribs, grow }
+import ../shells { Growth, Opening, Recipe, Rhythm, Ribs, Spurts, grow }
 import ./helpers { rectangle }
-import ./model/triangles { area_vector, corners_of }
+import ./model/triangles { area_vector, corners_of, distance_to }
 import ./model/trimming { judge }
 
 fn snail() -> Recipe {
@@ -48,6 +48,19 @@ test "a turn is trimmed against all the turns that it reaches, and not just the 
   expect verdict.intruding == 0 and verdict.missing == 0 and verdict.trimmed > 1000
 }
 
+test "a long face is cut by each of the many small ones that it crosses" {
+  // The first turn takes 64 ribbed steps, and each later one takes 8.
+  recipe = Recipe {
+    opening: Opening.ellipse(2.0, 2.4, 16),
+    growth: Growth.coil(64, widening: 2.0, radius: 1.3, drop: 1.0),
+    ribs: [Ribs { rhythm: Rhythm { period: 2 }, height: 0.15 }],
+    spurts: Spurts { rhythm: Rhythm { period: 100, lasts: 100, start: 64 }, pace: 8.0 },
+  }
+
+  verdict = judge(recipe, 72)
+  expect verdict.intruding == 0 and verdict.missing == 0 and verdict.trimmed > 100
+}
+
 test "a shell is trimmed alike at any size" {
   scale = each(1e-20, 1e-6, 1e6, 1e20)
   recipe = Recipe {
@@ -82,4 +95,30 @@ test "a square tube that sinks by a quarter of its height shows just that much m
 test "trimming leaves no vertex that no face uses" {
   mesh = grow(snail(), 22)
   expect Set.of(mesh.faces.flat_map(face => face.corners)).size == mesh.vertices.size
+}
+
+test "faces that meet at a point of a rim share its vertex, even if they're cut" {
+  vertices = grow(snail(), 22).vertices
+  for point in snail().rim_at(each(0..=22)) {
+    expect vertices.count(vertex => vertex.position == point) <= 1
+  }
+}
+
+test "a face that lies flat across an older opening, between two of its rings, is trimmed" {
+  // The width and the groove are worked out to put the inner wall of step 14 in the plane of rim 3,
+  // and the rib makes that rim reach past it.
+  recipe = Recipe {
+    opening: Opening.polygon(rectangle(2.0 * 0.7498300342764946, 1.5), 3),
+    growth: Growth.coil(12, widening: 10.0, radius: 1.0),
+    ribs: [(3, 5.0), (14, -0.46614970718282145)].map(((start, height)) => {
+      Ribs { rhythm: Rhythm { period: 100, start }, height }
+    }),
+  }
+
+  (back, front, old_rim) = (recipe.rim_at(13), recipe.rim_at(14), recipe.rim_at(3))
+  point = front[0] * 0.45 + front[front.size - 1] * 0.45 + back[0] * 0.1
+  expect distance_to(point, [old_rim[0], old_rim[1], old_rim[2]]) < 1e-12
+
+  mesh = grow(recipe, 14)
+  expect mesh.faces.all(face => distance_to(point, corners_of(mesh, face)) > 1e-6)
 }

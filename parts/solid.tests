@@ -1,0 +1,91 @@
+import vectors { vec2 }
+
+// A straight tube along z, from 0 to 40, whose rim is the square from (0, 0) to (2, 2).
+fn square_tube() -> Solid {
+  rim = [vec2(0.0, 0.0), vec2(2.0, 0.0), vec2(2.0, 2.0), vec2(0.0, 2.0)]
+  var solid = Solid()
+  for step in 0..40 {
+    (back, front) = (F64(step), F64(step + 1))
+    var walls = List<Triangle>()
+    for i, from in rim {
+      to = rim[(i + 1) % 4]
+      (a, b) = (Vector.of(from, back), Vector.of(to, front))
+      walls.push(Triangle { a, b: Vector.of(to, back), c: b })
+      walls.push(Triangle { a, b, c: Vector.of(from, front) })
+    }
+
+    solid.add_slab(plane_at(back), plane_at(front), walls)
+  }
+
+  solid
+}
+
+fn plane_at(z: F64) -> Plane {
+  Plane { point: vec3(0.0, 0.0, z), normal: vec3(0.0, 0.0, 1.0) }
+}
+
+fn left_of(triangle: Triangle) -> Trimmed {
+  square_tube().trim([triangle], [triangle.a, triangle.b, triangle.c], 1e-9)[0]
+}
+
+fn area_of(outline: [Vector]) -> F64 {
+  var area = 0.0
+  for i in 2..outline.size {
+    area += (outline[i - 1] - outline[0]).cross(outline[i] - outline[0]).length() / 2.0
+  }
+
+  area
+}
+
+// Returns the part of a convex outline where `depth` isn't negative.
+fn clipped(outline: [Vector], depth: fn(Vector) -> F64) -> List<Vector> {
+  var part = List<Vector>()
+  for i, from in outline {
+    to = outline[(i + 1) % outline.size]
+    (start, end) = (depth(from), depth(to))
+    if start >= 0.0 { part.push(from) }
+    if start * end < 0.0 { part.push(from + (to - from) * start / (start - end)) }
+  }
+
+  part
+}
+
+type Across = Int where -1 <= it <= 3
+type Along = Int where 0 <= it <= 80
+type Spot = (Across, Across, Along)
+
+fn point_at(spot: Spot) -> Vector { vec3(F64(spot.0), F64(spot.1), F64(spot.2) / 2.0) }
+
+// The corners are on a grid, so that they often land right on the tube's walls and edges.
+test "a triangle loses exactly the area that's in or on the solid" (a: Spot, b: Spot, c: Spot) {
+  triangle = Triangle { a: point_at(a), b: point_at(b), c: point_at(c) }
+  whole = [triangle.a, triangle.b, triangle.c]
+  between_sides = clipped(clipped(whole, point => point.x), point => 2.0 - point.x)
+  inside = clipped(clipped(between_sides, point => point.y), point => 2.0 - point.y)
+
+  var kept = 0.0
+  match left_of(triangle) {
+    :whole => kept = area_of(whole)
+    :pieces(pieces) => for piece in pieces { kept += area_of(piece.map(w => triangle.at(w))) }
+  }
+
+  expect kept.is_near(area_of(whole) - area_of(inside), 1e-6)
+}
+
+test "a triangle that's on the surface, to within rounding, goes whichever way it faces" {
+  y = each(0.0, 2.0) + each(-1e-12, 0.0, 1e-12)
+  (b, c) = (vec3(1.5, y, 3.0), vec3(1.0, y, 20.0))
+  triangle = Triangle { a: vec3(0.5, y, 3.0), b, c }
+  expect left_of(each(triangle, Triangle { ..triangle, b: c, c: b })) == :pieces([])
+}
+
+test "a triangle that only grazes the solid stays in one piece" {
+  // It slants across one of the tube's edges.
+  triangle = Triangle { a: vec3(1.0, 3.0, 5.0), b: vec3(3.0, 1.0, 5.0), c: vec3(3.0, 1.0, 9.0) }
+  expect left_of(triangle) == :whole
+}
+
+test "a triangle with no area is dropped" {
+  triangle = Triangle { a: vec3(5.0, 0.0, 1.0), b: vec3(5.0, 1.0, 1.0), c: vec3(5.0, 3.0, 1.0) }
+  expect left_of(triangle) == :pieces([])
+}
