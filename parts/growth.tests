@@ -57,3 +57,9 @@ test "a point at the inner limit stays between the openings before and after it"
   expect (after.place(point) - before.center).dot(before.forward) > 0.0
   expect (before.place(point) - after.center).dot(after.forward) < 0.0
 }
+
+test "a coil's opening turns about a point at its radius, however fast it widens" {
+  growth = Growth.coil(36, widening: each(1.0, 5.0), radius: 2.0)
+  pivot = vec2(-2.0, 0.0)
+  expect (growth.frame_at(1e-6).place(pivot) - growth.frame_at(0.0).place(pivot)).z.abs() < 1e-12
+}

@@ -83,3 +83,77 @@ test "any drawing is refused or gives a finite outline with an area" (
 
   expect opening.points.all(point => point.is_finite()) and opening.girth() >= 0.0
 }
+
+type Coordinate = Int where 0 <= it <= 4
+type Peg = (Coordinate, Coordinate)
+
+fn turn_of(a: Peg, b: Peg, c: Peg) -> Int { (b.0 - a.0) * (c.1 - a.1) - (b.1 - a.1) * (c.0 - a.0) }
+
+fn is_between(peg: Peg, a: Peg, b: Peg) -> Bool {
+  turn_of(a, b, peg) == 0 and min(a, b) <= peg <= max(a, b)
+}
+
+// Says in whole numbers whether a corner is on a side that it doesn't end, or two sides cross.
+fn is_tangled(pegs: [Peg]) -> Bool {
+  for i, a in pegs {
+    b = pegs[(i + 1) % pegs.size]
+    for j, c in pegs {
+      d = pegs[(j + 1) % pegs.size]
+      if j != i and j != (i + 1) % pegs.size and is_between(c, a, b) { return true }
+      if turn_of(a, b, c) * turn_of(a, b, d) < 0 and turn_of(c, d, a) * turn_of(c, d, b) < 0 {
+        return true
+      }
+    }
+  }
+
+  false
+}
+
+test "a drawing on a grid is refused just when it touches itself, and is otherwise centered" (
+  first: [Peg; 3],
+  more: [Peg?; 4],
+) {
+  var pegs = first + more.filter_map(peg => peg)
+  pegs.dedup()
+  if pegs.size < 3 or pegs.first() == pegs.last() { return }
+  drawn = pegs.map(((x, y)) => vec2(F64(x), F64(y)))
+  if is_tangled(pegs) {
+    expect Opening.polygon(drawn, 3) fails _
+    return
+  }
+
+  (xs, ys) = (pegs.map(peg => peg.0).sorted(), pegs.map(peg => peg.1).sorted())
+  middle = vec2(F64(xs[0] + xs[xs.size - 1]), F64(ys[0] + ys[ys.size - 1])) / 2
+  points = Opening.polygon(drawn, 3).points
+  expect drawn.all(corner => points.has(corner - middle))
+}
+
+test "a crossing is found wherever it is in a long drawing" {
+  var points = Opening.ellipse(2.0, 2.0, 30).points
+  i = each(0..30)
+  points.swap(i, (i + 1) % 30)
+  expect Opening.polygon(points) fails :crosses_itself
+}
+
+test "a corner that touches an upright or a level side is refused" {
+  pinched = [(0.0, 0.0), (4.0, 0.0), (4.0, 2.0), (2.0, 0.0), (0.0, 2.0)]
+  expect Opening.polygon(
+    drawing(each(pinched, pinched.map(((x, y)) => (y, x))))
+  ) fails :crosses_itself
+}
+
+test "a drawing that would cross itself once it's rounded is refused" {
+  // A thin hook, whose outer side is pulled in farther than its inner one.
+  hook = drawing([
+    (0.0, 0.0),
+    (9.0, 0.0),
+    (9.0, 9.0),
+    (8.9, 9.0),
+    (8.9, 0.2),
+    (8.9, 0.1),
+    (8.8, 0.1),
+    (0.0, 0.1),
+  ])
+  expect Opening.polygon(hook) succeeds
+  expect Opening.rounded(hook) fails :crosses_itself
+}

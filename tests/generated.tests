@@ -12,6 +12,7 @@ import ./model/trimming { judge }
 
 type Outline = oval | square | wedge | crescent
 type Notch = Int where 0 <= it <= 4
+type Exponent = Int where -32 <= it <= 32
 
 data Dials {
   outline: Outline,
@@ -146,4 +147,25 @@ test "a wild coil is refused or gives a sound mesh" (
 ) {
   growth = Growth.coil(steps_per_turn, widening, radius, drop)
   expect is_sound(grow(Recipe { ..small_recipe(dials), growth }, 8) catch _ { return })
+}
+
+test "an opening of any proportions and size is refused or gives a sound mesh" (
+  dials: Dials,
+  size: Exponent,
+  stretch: Exponent,
+) {
+  plain = small_recipe(dials)
+  (width, height) = (10.0.powi(size), 10.0.powi(size) * 2.0.powi(stretch))
+  points = plain.opening.points.map(point => vec2(point.x * width, point.y * height))
+  recipe = Recipe {
+    ..plain,
+    opening: Opening.polygon(points, 3) catch _ { return },
+    growth: Growth {
+      ..plain.growth,
+      advance: plain.growth.advance * width,
+      drop: plain.growth.drop * height,
+    },
+  }
+
+  expect is_sound(grow(recipe, 10) catch _ { return })
 }

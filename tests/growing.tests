@@ -1,5 +1,5 @@
-import vectors { vec3 }
-import ../shells { Growth, Opening, Recipe, Shell, grow }
+import vectors { vec2, vec3 }
+import ../shells { Growth, Opening, Recipe, Rhythm, Ribs, Shell, Spurts, grow }
 import ./helpers { rectangle }
 import ./model/triangles { area_vector, corners_of }
 
@@ -92,4 +92,42 @@ test "a coil whose advance doesn't fit in a float is refused" {
   tiny = Growth.coil(400, widening: 1.0, radius: 5e-324)
   expect Shell(Recipe { ..horn(), growth: huge }) fails :too_large
   expect Shell(Recipe { ..horn(), growth: tiny }) fails :too_fine
+}
+
+test "each limit is just where the notes put it" {
+  // The opening reaches 1 from its middle, and that's also its girth.
+  square = Opening.polygon(rectangle(2.0, 2.0), 4)
+  expect Shell(Recipe { opening: square, growth: Growth { advance: 1.01e-7 } }) succeeds
+  expect Shell(Recipe { opening: square, growth: Growth { advance: 0.99e-7 } }) fails :too_fine
+
+  long = Recipe { opening: square, growth: Growth { advance: 1.0 } }
+  expect long.rim_at(9_900_000) succeeds
+  expect long.rim_at(10_100_000) fails :too_fine
+
+  ribs = [Ribs { rhythm: Rhythm { period: 1 }, height: -0.9 }]
+  expect Recipe { ..long, ribs }.rim_at(990_000) succeeds
+  expect Recipe { ..long, ribs }.rim_at(1_010_000) fails :too_fine
+
+  huge = Recipe { opening: Opening.ellipse(1e28, 1e28), growth: Growth { advance: 1e28 } }
+  expect huge.rim_at(99) succeeds
+  expect huge.rim_at(101) fails :too_large
+
+  spurts = Spurts { rhythm: Rhythm { period: 2 }, pace: 2.0 }
+  expect Shell(Recipe { ..long, growth: Growth { advance: 1.0, turn: 45.0 }, spurts }) succeeds
+  expect Shell(Recipe {
+    ..long,
+    growth: Growth { advance: 1.0, turn: 45.01 },
+    spurts,
+  }) fails :turns_too_fast
+}
+
+test "a rim that doubles back at the pillar still has unit normals" {
+  // The peak's two neighbors are level with each other, so they're pressed onto one point.
+  corners = [(-6.0, -1.0), (6.0, -1.0), (6.0, 0.0), (-4.0, 0.0), (-5.0, 1.0), (-6.0, 0.0)]
+  recipe = Recipe {
+    opening: Opening.polygon(corners.map(((x, y)) => vec2(x, y)), 3),
+    growth: Growth.coil(12, widening: 1.0, radius: 1.0),
+  }
+
+  expect grow(recipe, 3).vertices.all(vertex => vertex.normal.length().is_near(1.0, 1e-9))
 }

@@ -112,6 +112,18 @@ test "waves depend on their chance and their seed alone" {
   expect grow(wavy(0.0, 1), 30) == grow(tube([]), 30)
 }
 
+fn has_model_colors(recipe: Recipe, last: Size) -> Bool {
+  expected = colors_of(recipe, last)
+  for step, ring in ring_colors(recipe, last) {
+    for i, color in ring {
+      // A half is for rounding to a byte, and the rest is for keeping amounts in millionths.
+      if not ((levels(color) - expected[step][i]).max_abs_component() <= 0.52) { return false }
+    }
+  }
+
+  true
+}
+
 type Notch = Int where 0 <= it <= 4
 
 data GlandDials { place: Notch, width: Notch, copies: Notch, drift: Notch, rest: Notch }
@@ -157,11 +169,25 @@ test "every ring has the model's colors, on a rim whose points are unevenly spac
     color: ground,
   }
 
-  expected = colors_of(recipe, 20)
-  for step, ring in ring_colors(recipe, 20) {
-    // A half is for rounding to a byte, and the rest is for keeping amounts in millionths.
-    for i, color in ring {
-      expect (levels(color) - expected[step][i]).max_abs_component() <= 0.52
-    }
+  expect has_model_colors(recipe, 20)
+}
+
+test "pigment keeps to the model for hundreds of steps" {
+  gland = Gland {
+    place: 0.01234,
+    width: 0.1,
+    drift: 0.013,
+    rhythm: Rhythm { period: 37, lasts: 5 },
   }
+
+  waves = Waves { chance: 0.01, seed: 5 }
+  recipe = tube([Pigment { color: red, glands: [gland], waves, spread: 0.3, fade: 0.1 }])
+  expect has_model_colors(recipe, 500)
+}
+
+test "a gland that drifts by whole turns stays where it is" {
+  recipe = tube([
+    Pigment { color: red, glands: [Gland { place: 0.25, width: 0.0, drift: each(1.0, -1e300) }] },
+  ])
+  expect reds(recipe, 3) == [0, 0, 240, 0, 0, 0, 0, 0]
 }
