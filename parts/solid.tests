@@ -1,14 +1,18 @@
-import vectors { vec2 }
+import math { tau }
+import vectors { Vec2, vec2 }
 
-// A straight tube along z, from 0 to 40, whose rim is the square from (0, 0) to (2, 2).
 fn square_tube() -> Solid {
-  rim = [vec2(0.0, 0.0), vec2(2.0, 0.0), vec2(2.0, 2.0), vec2(0.0, 2.0)]
+  tube([vec2(0.0, 0.0), vec2(2.0, 0.0), vec2(2.0, 2.0), vec2(0.0, 2.0)])
+}
+
+// A straight tube along z, from 0 to 40.
+fn tube(rim: [Vec2<F64>]) -> Solid {
   var solid = Solid()
   for step in 0..40 {
     (back, front) = (F64(step), F64(step + 1))
     var walls = List<Triangle>()
     for i, from in rim {
-      to = rim[(i + 1) % 4]
+      to = rim[(i + 1) % rim.size]
       (a, b) = (Vector.of(from, back), Vector.of(to, front))
       walls.push(Triangle { a, b: Vector.of(to, back), c: b })
       walls.push(Triangle { a, b, c: Vector.of(from, front) })
@@ -24,8 +28,16 @@ fn plane_at(z: F64) -> Plane {
   Plane { point: vec3(0.0, 0.0, z), normal: vec3(0.0, 0.0, 1.0) }
 }
 
-fn left_of(triangle: Triangle) -> Trimmed {
-  square_tube().trim([triangle], [triangle.a, triangle.b, triangle.c], 1e-9)[0]
+fn left_of(solid: Solid, triangle: Triangle) -> Trimmed {
+  solid.trim([triangle], [triangle.a, triangle.b, triangle.c], 1e-9)[0]
+}
+
+fn area_left(solid: Solid, triangle: Triangle) -> F64 {
+  :pieces(pieces) =
+    left_of(solid, triangle) else return area_of([triangle.a, triangle.b, triangle.c])
+  var area = 0.0
+  for piece in pieces { area += area_of(piece.map(weights => triangle.at(weights))) }
+  area
 }
 
 fn area_of(outline: [Vector]) -> F64 {
@@ -62,30 +74,31 @@ test "a triangle loses exactly the area that's in or on the solid" (a: Spot, b: 
   whole = [triangle.a, triangle.b, triangle.c]
   between_sides = clipped(clipped(whole, point => point.x), point => 2.0 - point.x)
   inside = clipped(clipped(between_sides, point => point.y), point => 2.0 - point.y)
+  expect area_left(square_tube(), triangle).is_near(area_of(whole) - area_of(inside), 1e-6)
+}
 
-  var kept = 0.0
-  match left_of(triangle) {
-    :whole => kept = area_of(whole)
-    :pieces(pieces) => for piece in pieces { kept += area_of(piece.map(w => triangle.at(w))) }
-  }
-
-  expect kept.is_near(area_of(whole) - area_of(inside), 1e-6)
+test "a triangle is cut by every wall of a slab that it crosses" {
+  // It slices right across a round tube, and loses that tube's whole section.
+  rim = List.filled_by(40, i => vec2((tau * F64(i) / 40.0).cos(), (tau * F64(i) / 40.0).sin()))
+  triangle = Triangle { a: vec3(-4.0, -2.0, 0.5), b: vec3(4.0, -2.0, 0.5), c: vec3(0.0, 4.0, 0.5) }
+  section = area_of(rim.map(point => Vector.of(point, 0.5)))
+  expect area_left(tube(rim), triangle).is_near(24.0 - section, 1e-6)
 }
 
 test "a triangle that's on the surface, to within rounding, goes whichever way it faces" {
   y = each(0.0, 2.0) + each(-1e-12, 0.0, 1e-12)
   (b, c) = (vec3(1.5, y, 3.0), vec3(1.0, y, 20.0))
   triangle = Triangle { a: vec3(0.5, y, 3.0), b, c }
-  expect left_of(each(triangle, Triangle { ..triangle, b: c, c: b })) == :pieces([])
+  expect left_of(square_tube(), each(triangle, Triangle { ..triangle, b: c, c: b })) == :pieces([])
 }
 
 test "a triangle that only grazes the solid stays in one piece" {
   // It slants across one of the tube's edges.
   triangle = Triangle { a: vec3(1.0, 3.0, 5.0), b: vec3(3.0, 1.0, 5.0), c: vec3(3.0, 1.0, 9.0) }
-  expect left_of(triangle) == :whole
+  expect left_of(square_tube(), triangle) == :whole
 }
 
 test "a triangle with no area is dropped" {
   triangle = Triangle { a: vec3(5.0, 0.0, 1.0), b: vec3(5.0, 1.0, 1.0), c: vec3(5.0, 3.0, 1.0) }
-  expect left_of(triangle) == :pieces([])
+  expect left_of(square_tube(), triangle) == :pieces([])
 }
