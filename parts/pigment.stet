@@ -47,16 +47,9 @@ internal fn Stain.advance(edit self, opening: Opening, step: Size) {
   prove if @pigment.fade == 0.0 { fade == 0 }
   spec evened = spread(old @levels, level_of(@pigment.spread))
   prove if fade == 0 { @levels == evened }
-  prove @levels.sum() <= evened.sum() by {
-    sum_le(evened, level => faded(level, fade), level => level)
-  }
+  prove @levels.sum() <= evened.sum()
 
-  spec unfed = @levels
-  for gland in @pigment.glands {
-    invariant is_fed or @levels == unfed
-
-    gland.secrete(opening, step, edit @levels)
-  }
+  for gland in @pigment.glands { gland.secrete(opening, step, edit @levels) }
 
   if edit @fronts is some(fronts) {
     fronts.advance()

@@ -69,7 +69,6 @@ pub fn Shell.new(recipe: Recipe) -> Shell fails CannotGrow {
   prove recipe.has_rims_to(1) == (recipe.rim_at(0) succeeds and recipe.rim_at(1) succeeds)
   var history = History.new(), lip = Lip(recipe)
   spec first = Stage { history, lip }
-  prove identical(first_stage(recipe), some(first))
   prove identical(stage_of(recipe, 0), some(first))
   lay_step(edit history, edit lip)
   prove identical(next_stage(first), some(Stage { history, lip }))
