@@ -79,19 +79,41 @@ Growing takes about a microsecond a face: 80 ms for the snail, and a second and 
 faces. A coil that neither widens nor drops keeps grazing its own surface, and is some 25 times slower.
 
 ## What's proved
+These hold for every call that returns. Only `rim_at` is proved never to panic. Elsewhere, indexes and
+the ranges of settings are checked at run time, where they aren't proved.
+
 - No method of a Shell changes or removes a vertex, a color or a face that's already there, or
   changes the mesh for an earlier age. So an older surface is always kept.
-- `mesh_at` answers for every age up to the shell's own, and at that age gives the whole mesh. Its
-  faces are from that step or earlier ones, and use only its own vertices.
-- Each face that `grow` adds records the step that it was added in. If `grow` fails, nothing changes.
-- The function that spreads pigment keeps its total, and the one that fades it never adds any. How a
-  recipe's settings reach those two, and how pigment becomes color, is only tested.
+- A recipe has one mesh for each age, whether you get it from `shells.grow`, grow a Shell bit by bit
+  or look back with `mesh_at`. That mesh begins with each younger one. Its shape is only tested.
+- `mesh_at` answers for every age up to the shell's own, with all the faces of that step and the
+  earlier ones, and no others. Its faces, and those of `shells.grow`, use only their own mesh's vertices.
+- Each face that `Shell.grow` adds records the step that it was added in. If that call fails, nothing
+  changes.
+- Growing to an age is refused just when `rim_at` refuses some step up to the one after that age.
+  `rim_at` either refuses, or gives a point for each of the opening's, with no coordinate past 1e30
+  and no NaN. Which recipes it refuses, and with what reason, is only tested.
+- Trimming's shortcut past runs of old rings finds each ring that checking them one by one would,
+  however long the shell is, unless a ring's bounds hold a NaN. That check itself, and the cutting
+  that follows, are only tested.
+- Spreading keeps a pigment's total, moves each point toward its neighbors by the rate that it's given,
+  and keeps a clean point clean if both its neighbors are. Fading never adds any. If a pigment has no
+  waves, then a step in which none of its glands is on a beat makes none of it, and with a `fade` of 0
+  loses none. Where glands and waves put it, how fast it spreads and fades for a recipe's settings,
+  and how it becomes color, are only tested.
 
 ## What's only tested
-- No new face lies inside an older turn, and nothing else is trimmed. A slow model that shares no
-  geometry with the package judges sample points, on chosen and generated shells.
-- The path, the ribs, the spines, the spurts, the glands and the waves are where the recipe says.
-- Growing the same recipe again gives the same mesh.
-- A recipe is either refused or gives finite positions and unit normals.
+The geometry and the colors are compared with slow, plain models in tests/model. They take an
+opening's points as given, and share no other geometry with the package.
 
-Indexes and the ranges of settings are checked at run time, where they aren't proved.
+| What | How it's tested |
+|-|-|
+| The path, twist, pillar, ribs, spines and spurts are where the recipe says | `rim_at` against a model that walks the path in small moves, on generated recipes |
+| No new face lies inside an older turn, and nothing else is trimmed | Three sample points in each face, judged by solid angles, on generated and chosen shells and on every 23rd ring of each adult specimen. So a sliver could be missed. Against a straight tube, trimming is also checked by exact areas |
+| Each face, whole or cut, faces outward, has the normals and colors of the untrimmed surface, and covers no other piece | Against a model, on the same generated shells and specimens. It reads each ring's colors from a straight tube that the package grows |
+| Glands, waves, spreading and fading give the colors that the recipe says | That tube against a model, on generated pigments |
+| A drawing is refused just when it crosses or touches itself, has no area or is out of range | Against a model on a small grid, and by examples |
+| A recipe is either refused or gives finite positions and unit normals | Generated settings from the whole of each type's range, and openings of extreme sizes |
+| The PLY text | One example. No other program has read it |
+
+The demo's pictures have no test.
