@@ -99,8 +99,8 @@ the ranges of settings are checked at run time, where they aren't proved.
 - Spreading keeps a pigment's total, moves each point toward its neighbors by the rate that it's given,
   and keeps a clean point clean if both its neighbors are. Fading never adds any. If a pigment has no
   waves, then a step in which none of its glands is on a beat makes none of it, and with a `fade` of 0
-  loses none. Where glands and waves put it, how fast it spreads and fades for a recipe's settings,
-  and how it becomes color, are only tested.
+  loses none. When a rhythm beats, where glands and waves put pigment, how fast a recipe's settings
+  spread and fade it, and how it becomes color, are only tested.
 
 ## What's only tested
 The geometry and the colors are compared with slow, plain models in tests/model. They take an

@@ -27,6 +27,7 @@ pub data Gland {
 
 // How much of one pigment is on the rim now.
 internal type Stain { pigment: Pigment, levels: List<Level>, fronts: WaveFronts? }
+  claim (@fronts is none) == (@pigment.waves is none)
 
 internal fn Stain.new(pigment: Pigment, opening: Opening) -> Stain {
   points = opening.points.size
