@@ -131,3 +131,13 @@ test "a rim that doubles back at the pillar still has unit normals" {
 
   expect grow(recipe, 3).vertices.all(vertex => vertex.normal.length().is_near(1.0, 1e-9))
 }
+
+test "a left-handed horn has the faces of the right-handed one, mirrored" {
+  left = Recipe { ..horn(), growth: Growth { ..horn().growth, is_left_handed: true } }
+  (mesh, mirrored) = (grow(horn(), 5), grow(left, 5))
+  expect mirrored.faces.size == mesh.faces.size
+  for face in mesh.faces {
+    corners = corners_of(mesh, face).map(point => vec3(point.x, point.y, -point.z))
+    expect mirrored.faces.any(other => corners.all(point => corners_of(mirrored, other).has(point)))
+  }
+}
