@@ -1,13 +1,14 @@
 // Tries the rules on generated recipes. The small ones use round numbers, so that surfaces often
 // touch exactly, and the wild ones use any numbers that the types allow.
 
-import vectors { vec2 }
+import vectors { vec2, vec3 }
 import ../shells {
   AtLeastOne, Color, Finite, Gland, Growth, Mesh, Opening, Pigment, Positive, Recipe, Rhythm, Ribs,
-  Shell, Spines, Spurts, StepsPerTurn, Waves, grow,
+  Shell, Spines, Spurts, StepsPerTurn, Vector, Waves, grow,
 }
 import ./helpers { rectangle }
 import ./model/looks { looks_of }
+import ./model/triangles { area_vector, corners_of }
 import ./model/trimming { judge }
 
 type Outline = oval | square | wedge | crescent
@@ -78,6 +79,35 @@ test "a small shell loses just what's inside its older turns" (dials: Dials) {
 
 test "each face of a small shell looks as the untrimmed surface does there" (dials: Dials) {
   expect looks_of(small_recipe(dials), 14).faults == []
+}
+
+// Sums up one step's surface, in ways that don't depend on how it's cut into faces. These are its
+// area, the way that it faces, and where its weight is.
+fn surface_of(mesh: Mesh, step: Size) -> (F64, Vector, Vector) {
+  var area = 0.0, facing = Vector.zero(), weight = Vector.zero()
+  for face in mesh.faces.filter(face => face.step == step) {
+    corners = corners_of(mesh, face)
+    area += area_vector(corners).length()
+    facing += area_vector(corners)
+    weight += (corners[0] + corners[1] + corners[2]) * area_vector(corners).length()
+  }
+
+  (area, facing, weight)
+}
+
+fn is_mirrored(a: Vector, b: Vector) -> Bool {
+  (a - vec3(b.x, b.y, -b.z)).length() <= 1e-6 * (1.0 + a.length())
+}
+
+test "each step of a small shell has the mirrored surface of the other hand's" (dials: Dials) {
+  right = grow(small_recipe(Dials { ..dials, is_left_handed: false }), 14)
+  left = grow(small_recipe(Dials { ..dials, is_left_handed: true }), 14)
+  for step in 0..=14 {
+    (area, facing, weight) = surface_of(right, step)
+    (left_area, left_facing, left_weight) = surface_of(left, step)
+    expect (area - left_area).abs() <= 1e-6 * (1.0 + area)
+    expect is_mirrored(facing, left_facing) and is_mirrored(weight, left_weight)
+  }
 }
 
 test "a twisted band that folds over at the pillar is trimmed like any other" {
