@@ -10,7 +10,13 @@ import ./triangle { Triangle, Weights }
 // holds the band.
 internal data Band { vertices: List<Vertex>, triangles: List<Corners>, footprint: List<Vector> }
 
-internal fn Band.new(back: [Vertex], front: [Vertex], is_clockwise: Bool) -> Band {
+// `is_clockwise` is the way that the opening was drawn.
+internal fn Band.new(
+  back: [Vertex],
+  front: [Vertex],
+  is_clockwise: Bool,
+  is_left_handed: Bool = false,
+) -> Band {
   require back.size == 1 or back.size == front.size
 
   var triangles = List<Corners>()
@@ -23,6 +29,11 @@ internal fn Band.new(back: [Vertex], front: [Vertex], is_clockwise: Bool) -> Ban
       triangles.push([a, b, back.size + b])
       triangles.push([a, back.size + b, back.size + a])
     }
+  }
+
+  // A mirror image folds along the same diagonals, but its corners go around the other way.
+  if is_left_handed {
+    for edit corners in triangles { corners.swap(1, 2) }
   }
 
   Band { vertices: back + front, triangles, footprint: extremes(back) + extremes(front) }

@@ -162,7 +162,7 @@ fn Lip.advance(edit self, step: Size, vertex_count: Size) -> Patch fails CannotG
   }
 
   rim = @next_rim(step)
-  band = Band(@rim, rim, @recipe.is_clockwise())
+  band = Band(@rim, rim, @recipe.opening.is_clockwise(), @recipe.growth.is_left_handed)
   walls = band.walls()
   tolerance = closeness * reach(rim.map(vertex => vertex.position))
   var patch = Patch(vertex_count, @numbers + List<Size?>.filled(rim.size, none))

@@ -36,8 +36,14 @@ pub fn sides(recipe: Recipe) -> List<(Int, Int)> {
 pub fn untrimmed_band<T: Plain>(recipe: Recipe, back: [T], front: [T]) -> List<[T; 3]> {
   var band = List<[T; 3]>()
   for (a, b) in sides(recipe) {
-    band.push([back[a], back[b], front[b]])
-    band.push([back[a], front[b], front[a]])
+    // A mirror turns each side around, so the fold starts from its other end.
+    if recipe.growth.is_left_handed {
+      band.push([back[a], back[b], front[a]])
+      band.push([back[b], front[b], front[a]])
+    } else {
+      band.push([back[a], back[b], front[b]])
+      band.push([back[a], front[b], front[a]])
+    }
   }
 
   band
