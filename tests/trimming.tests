@@ -1,3 +1,4 @@
+import vectors { vec2 }
 import ../shells { Growth, Opening, Recipe, Rhythm, Ribs, Spurts, grow }
 import ./helpers { rectangle }
 import ./model/triangles { area_vector, corners_of, distance_to }
@@ -80,6 +81,14 @@ test "a turn that lies right on an older one adds nothing" {
   opening = each(Opening.ellipse(2.0, 2.0, 7), Opening.polygon(rectangle(2.0, 2.0), 8))
   mesh = grow(Recipe { opening, growth: Growth.coil(12, widening: 1.0, radius: 3.0) }, 30)
   expect mesh.faces.last()?.step == 12
+}
+
+test "a turn adds nothing on an older one, even where the pillar has pressed it to a fin" {
+  // The arrowhead's barbs reach past the pivot, so their two sides are pressed together.
+  arrowhead = [vec2(0.0, 0.0), vec2(4.0, 1.0), vec2(0.0, 2.0), vec2(2.0, 1.0)]
+  growth = Growth.coil(12, widening: 1.0, radius: 1.0)
+  expect grow(Recipe { opening: Opening.polygon(arrowhead, 24), growth }, 30).faces.last()?.step
+    == 12
 }
 
 test "a square tube that sinks by a quarter of its height shows just that much more wall" {
