@@ -3,8 +3,8 @@
 
 import vectors { vec2, vec3 }
 import ../shells {
-  AtLeastOne, Color, Finite, Gland, Growth, Mesh, Opening, Pigment, Positive, Recipe, Rhythm, Ribs,
-  Shell, Spines, Spurts, StepsPerTurn, Vector, Waves, grow,
+  AtLeastOne, Color, Finite, Gland, Growth, Mesh, Opening, Pigment, Point, Positive, Recipe, Rhythm,
+  Ribs, Shell, Spines, Spurts, StepsPerTurn, Vector, Waves, grow,
 }
 import ./helpers { rectangle }
 import ./model/looks { looks_of }
@@ -30,14 +30,17 @@ data Dials {
   has_spurts: Bool,
 }
 
-fn small_recipe(dials: Dials) -> Recipe {
-  corners = match dials.outline {
+fn Outline.corners(self) -> List<Point> {
+  match self {
     :oval => Opening.ellipse(2.0, 3.0, 5).points
     :square => rectangle(2.0, 2.0)
     :wedge => [vec2(0.0, 0.0), vec2(3.0, 2.0), vec2(0.0, 2.0)]
     :crescent => [vec2(0.0, 0.0), vec2(3.0, 1.0), vec2(0.0, 2.0), vec2(2.0, 1.0)]
   }
+}
 
+fn small_recipe(dials: Dials) -> Recipe {
+  corners = dials.outline.corners()
   coil = Growth.coil(
     5 + dials.steps_per_turn,
     widening: 1.0 + 0.5 * F64(dials.widening),
@@ -79,6 +82,15 @@ test "a small shell loses just what's inside its older turns" (dials: Dials) {
 
 test "each face of a small shell looks as the untrimmed surface does there" (dials: Dials) {
   expect looks_of(small_recipe(dials), 14).faults == []
+}
+
+// Generated dials seldom have all that it takes for a turn to lie flat on an older one.
+test "a coil that doesn't widen lays no face on an older one" {
+  growth = Growth.coil(6, widening: 1.0, radius: each(0.25, 2.0), drop: each(0.0, 0.25, -0.5, 2.0))
+  corners = each(Outline.all).corners()
+  opening = Opening.polygon(corners, each(3, 11))
+  verdict = judge(Recipe { opening, growth: Growth { ..growth, twist: each(0.0, 30.0) } }, 14)
+  expect verdict.intruding == 0 and verdict.missing == 0
 }
 
 // Sums up one step's surface, in ways that don't depend on how it's cut into faces. These are its

@@ -8,11 +8,13 @@ import ./triangles {
   Triangle, area_vector, cone, corners_of, distance_to, margin_at, untrimmed_band,
 }
 
-// How many sample points were rightly kept, rightly trimmed, left inside an older turn, or lost.
+// How many sample points were rightly kept, rightly trimmed, left inside an older turn or flat on
+// its surface, or lost.
 pub data Verdict { kept: Int = 0, trimmed: Int = 0, intruding: Int = 0, missing: Int = 0 }
 
-// The closed surface around what one step added, and the corners of a box that holds it.
-data Slab { surface: List<Triangle>, low: Vector, high: Vector }
+// The closed surface around what one step added, and the corners of a box that holds it. The walls
+// are that surface without its ends.
+data Slab { surface: List<Triangle>, walls: List<Triangle>, low: Vector, high: Vector }
 
 // Judges the last step and every `stride`th one before it, each against all the older ones.
 pub fn judge(recipe: Recipe, age: Size, stride: Count = 1) -> Verdict {
@@ -21,7 +23,7 @@ pub fn judge(recipe: Recipe, age: Size, stride: Count = 1) -> Verdict {
 
   // The slabs are kept apart, since a band that's twisted against the pillar can fold inside out,
   // and would cancel another in a single sum.
-  var older: List<Slab> = [slab_of(cone(recipe, tip_of(recipe), rims[0]) + lid(recipe, rims[0]))]
+  var older: List<Slab> = [slab_of(cone(recipe, tip_of(recipe), rims[0]), lid(recipe, rims[0]))]
   var verdict = Verdict {}
   for step in 1..=age {
     (back, front) = (rims[step - 1], rims[step])
@@ -31,16 +33,17 @@ pub fn judge(recipe: Recipe, age: Size, stride: Count = 1) -> Verdict {
       verdict.add_step(faces, band, older, margin_at(front))
     }
 
-    older.push(slab_of(band + lid(recipe, front) + cone(recipe, back[0], back)))
+    older.push(slab_of(band, lid(recipe, front) + cone(recipe, back[0], back)))
   }
 
   verdict
 }
 
 fn Verdict.add_step(edit self, faces: [Triangle], band: [Triangle], older: [Slab], margin: F64) {
-  for point in samples(faces) {
-    if older.any(slab => slab.holds(point) and not is_on(point, slab.surface, margin)) {
-      @intruding += 1
+  for face in faces {
+    for point in samples([face]) {
+      is_inside = older.any(slab => slab.holds(point) and not is_on(point, slab.surface, margin))
+      if is_inside or older.any(slab => slab.is_coated(face, point, margin)) { @intruding += 1 }
     }
   }
 
@@ -76,13 +79,14 @@ fn is_on(point: Vector, triangles: [Triangle], margin: F64) -> Bool {
   triangles.any(t => distance_to(point, t) <= margin)
 }
 
-fn slab_of(surface: List<Triangle>) -> Slab {
+fn slab_of(walls: List<Triangle>, ends: List<Triangle>) -> Slab {
+  surface = walls + ends
   var low = surface[0][0], high = surface[0][0]
   for t in surface {
     for corner in t { (low, high) = (low.min(corner), high.max(corner)) }
   }
 
-  Slab { surface, low, high }
+  Slab { surface, walls, low, high }
 }
 
 fn Slab.is_near(self, point: Vector, margin: F64) -> Bool {
@@ -91,6 +95,16 @@ fn Slab.is_near(self, point: Vector, margin: F64) -> Bool {
 
 fn Slab.touches(self, point: Vector, margin: F64) -> Bool {
   @is_near(point, margin) and is_on(point, @surface, margin)
+}
+
+// Whether a face lies flat on one of the walls at this point, and doesn't just touch or cross it.
+fn Slab.is_coated(self, face: Triangle, point: Vector, margin: F64) -> Bool {
+  facing = area_vector(face).normalize_or_zero()
+  @is_near(point, margin) and @walls.any(wall => {
+    distance_to(point, wall) <= margin
+      and area_vector(wall).length() > margin * margin
+      and area_vector(wall).normalize_or_zero().cross(facing).length() < 1e-9
+  })
 }
 
 // A closed surface fills the whole view from inside it, and adds up to none of it from outside.
