@@ -122,17 +122,19 @@ fn Solid.trim_one(
   steps = nearby.filter(step => @slabs[step].may_overlap(corners, box, tolerance))
   if steps.is_empty() { return :whole }
 
-  var pieces: List<Piece> = [whole_piece()]
+  var pieces: List<Piece> = [whole_piece()], covers = List<Triangle>()
   for step in steps {
     slab = @slabs[step]
     slab.tree.query_box(box, edit found)
-    for wall in found {
-      triangle.cut(plane, slab.walls[wall], tolerance, edit pieces)
+    for index in found {
+      wall = slab.walls[index]
+      if wall.is_flat_in(plane, tolerance) { covers.push(wall) }
+      triangle.cut(plane, wall, tolerance, edit pieces)
     }
   }
 
   // No wall passes through a piece now, so its middle speaks for all of it. If it lies on a wall,
-  // then the solid is just to one side of it.
+  // then the solid is just to one side of it, unless that wall is a fin.
   nudge = plane.normal * tolerance
   var kept = List<Piece>()
   for piece in pieces {
@@ -142,7 +144,12 @@ fn Solid.trim_one(
     kept.push(piece)
   }
 
-  if kept.size == pieces.size { :whole } else { :pieces(kept) }
+  // The pillar can press two sides of the opening together, into a fin that encloses nothing.
+  for cover in covers {
+    kept = kept.flat_map(piece => triangle.uncovered(piece, cover, tolerance))
+  }
+
+  if kept == pieces { :whole } else { :pieces(kept) }
 }
 
 fn Solid.encloses(self, point: Vector, steps: [Size], edit found: List<Int>) -> Bool {

@@ -77,6 +77,14 @@ test "a triangle loses exactly the area that's in or on the solid" (a: Spot, b: 
   expect area_left(square_tube(), triangle).is_near(area_of(whole) - area_of(inside), 1e-6)
 }
 
+test "a triangle loses exactly the area that's on a fin" (a: Spot, b: Spot, c: Spot) {
+  fin = tube([vec2(0.0, 0.0), vec2(0.0, 1.0), vec2(0.0, 2.0)])
+  flat = [a, b, c].map(spot => point_at((0, spot.1, spot.2)))
+  hidden = clipped(clipped(flat, point => point.y), point => 2.0 - point.y)
+  left = area_left(fin, Triangle { a: flat[0], b: flat[1], c: flat[2] })
+  expect left.is_near(area_of(flat) - area_of(hidden), 1e-6)
+}
+
 test "a triangle is cut by every wall of a slab that it crosses" {
   // It slices right across a round tube, and loses that tube's whole section.
   rim = List.filled_by(40, i => vec2((tau * F64(i) / 40.0).cos(), (tau * F64(i) / 40.0).sin()))

@@ -68,6 +68,27 @@ internal fn Triangle.cut(
   }
 }
 
+internal fn Triangle.is_flat_in(self, plane: Plane, tolerance: F64) -> Bool {
+  @heights_over(plane).max_abs_component() <= tolerance
+}
+
+// Returns what's left of a piece of this triangle around `cover`, which lies in the same plane.
+internal fn Triangle.uncovered(self, piece: Piece, cover: Triangle, tolerance: F64) -> List<Piece> {
+  plane = cover.plane(tolerance) else return [piece]
+  var beside = List<Piece>(), under = piece
+  for (from, to) in [(cover.a, cover.b), (cover.b, cover.c), (cover.c, cover.a)] {
+    outward = (to - from).cross(plane.normal).normalize() else panic("the cover has an area")
+    heights = @heights_over(Plane { point: from, normal: outward })
+    if under.all(corner => corner.dot(heights) >= -tolerance) { return [piece] }
+    if straddles(under, heights, tolerance) {
+      beside.push(part_above(under, heights, tolerance))
+      under = part_above(under, -heights, tolerance)
+    }
+  }
+
+  beside
+}
+
 // Returns 1 or -1, by which way the triangle faces, if it's straight above the point, and
 // otherwise 0. A point that's under an edge counts for exactly one of the triangles that share it.
 internal fn Triangle.crossing_above(self, point: Vector) -> Int {

@@ -101,9 +101,11 @@ fn Slab.touches(self, point: Vector, margin: F64) -> Bool {
 fn Slab.is_coated(self, face: Triangle, point: Vector, margin: F64) -> Bool {
   facing = area_vector(face).normalize_or_zero()
   @is_near(point, margin) and @walls.any(wall => {
+    whole = area_vector(wall)
     distance_to(point, wall) <= margin
-      and area_vector(wall).length() > margin * margin
-      and area_vector(wall).normalize_or_zero().cross(facing).length() < 1e-9
+      and whole.length() > margin * margin
+      and whole.normalize_or_zero().cross(facing).length() < 1e-9
+      and [0, 1, 2].all(i => area_vector([point, wall[i], wall[(i + 1) % 3]]).dot(whole) >= 0.0)
   })
 }
 
