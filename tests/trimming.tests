@@ -131,3 +131,16 @@ test "a face that lies flat across an older opening, between two of its rings, i
   mesh = grow(recipe, 14)
   expect mesh.faces.all(face => distance_to(point, corners_of(mesh, face)) > 1e-6)
 }
+
+test "a face whose middle is right under an older rim stays" {
+  // The grooves let step 6 pass through the gap of the C, and the turn is worked out to put the
+  // middle of one of its faces in the plane of rim 1.
+  corners = [(0, 0), (4, 0), (4, 1), (1, 1), (1, 3), (4, 3), (4, 4), (0, 4)]
+  recipe = Recipe {
+    opening: Opening.polygon(corners.map(((x, y)) => vec2(F64(x), F64(y))), 3),
+    growth: Growth { advance: 4.0, turn: 83.34097543604818 },
+    ribs: [5, 6].map(start => Ribs { rhythm: Rhythm { period: 100, start }, height: -0.9 }),
+  }
+
+  expect judge(recipe, 6).missing == 0
+}
