@@ -5,8 +5,8 @@ fn square_tube() -> Solid {
   tube([vec2(0.0, 0.0), vec2(2.0, 0.0), vec2(2.0, 2.0), vec2(0.0, 2.0)])
 }
 
-// A straight tube along z, from 0 to 40.
-fn tube(rim: [Vec2<F64>]) -> Solid {
+// A straight tube along z, from 0 to 40, which is then turned about the vertical.
+fn tube(rim: [Vec2<F64>], degrees: F64 = 0.0) -> Solid {
   var solid = Solid()
   for step in 0..40 {
     (back, front) = (F64(step), F64(step + 1))
@@ -18,14 +18,25 @@ fn tube(rim: [Vec2<F64>]) -> Solid {
       walls.push(Triangle { a, b, c: Vector.of(from, front) })
     }
 
-    solid.add_slab(plane_at(back), plane_at(front), walls)
+    walls = walls.map(wall => wall.turned(degrees))
+    solid.add_slab(plane_at(back, degrees), plane_at(front, degrees), walls)
   }
 
   solid
 }
 
-fn plane_at(z: F64) -> Plane {
-  Plane { point: vec3(0.0, 0.0, z), normal: vec3(0.0, 0.0, 1.0) }
+fn plane_at(z: F64, degrees: F64) -> Plane {
+  normal = turned(vec3(0.0, 0.0, 1.0), degrees)
+  Plane { point: normal * z, normal }
+}
+
+fn turned(point: Vector, degrees: F64) -> Vector {
+  level = point.xz().rotate(vec2(degrees.to_radians().cos(), degrees.to_radians().sin()))
+  vec3(level.x, point.y, level.y)
+}
+
+fn Triangle.turned(self, degrees: F64) -> Triangle {
+  Triangle { a: turned(@a, degrees), b: turned(@b, degrees), c: turned(@c, degrees) }
 }
 
 fn left_of(solid: Solid, triangle: Triangle) -> Trimmed {
@@ -83,6 +94,30 @@ test "a triangle loses exactly the area that's on a fin" (a: Spot, b: Spot, c: S
   hidden = clipped(clipped(flat, point => point.y), point => 2.0 - point.y)
   left = area_left(fin, Triangle { a: flat[0], b: flat[1], c: flat[2] })
   expect left.is_near(area_of(flat) - area_of(hidden), 1e-6)
+}
+
+type Degrees = Int where 0 <= it < 360
+
+// Each triangle's middle is in the plane of a rim, and often on a wall or under an edge as well.
+// Once the tube is turned, those are all left to rounding.
+test "a triangle loses the same area whichever way the solid heads" (degrees: Degrees) {
+  corners = [(1, 0), (4, 0), (3, 1), (1, 1), (1, 3), (5, 3), (2, 4), (0, 4)]
+  rim = corners.map(((x, y)) => vec2(F64(x), F64(y)))
+  (straight, slanted) = (tube(rim), tube(rim, F64(degrees)))
+  along = vec3(0.0, 0.0, 0.3)
+  for across in [vec3(0.1, 0.0, 0.0), vec3(0.0, 0.1, 0.0), vec3(0.1, -0.1, 0.0)] {
+    for i in 0..11 * 9 * 4 {
+      middle = vec3(F64(i % 11) / 2.0, F64(i / 11 % 9) / 2.0, F64(1 + i / (11 * 9)))
+      triangle = Triangle {
+        a: middle + across * 2,
+        b: middle - across + along,
+        c: middle - across - along,
+      }
+
+      left = area_left(slanted, triangle.turned(F64(degrees)))
+      expect left.is_near(area_left(straight, triangle), 1e-6)
+    }
+  }
 }
 
 test "a triangle is cut by every wall of a slab that it crosses" {
