@@ -139,8 +139,8 @@ fn Solid.trim_one(
   var kept = List<Piece>()
   for piece in pieces {
     middle = triangle.at(middle_of(piece))
-    if @encloses(middle - nudge, steps, edit found) { continue }
-    if @encloses(middle + nudge, steps, edit found) { continue }
+    if @encloses(middle - nudge, steps, tolerance, edit found) { continue }
+    if @encloses(middle + nudge, steps, tolerance, edit found) { continue }
     kept.push(piece)
   }
 
@@ -152,19 +152,36 @@ fn Solid.trim_one(
   if kept == pieces { :whole } else { :pieces(kept) }
 }
 
-fn Solid.encloses(self, point: Vector, steps: [Size], edit found: List<Int>) -> Bool {
+fn Solid.encloses(
+  self,
+  point: Vector,
+  steps: [Size],
+  tolerance: F64,
+  edit found: List<Int>,
+) -> Bool {
   for step in steps {
-    if @slabs[step].encloses(point, edit found) { return true }
+    if @slabs[step].encloses(point, tolerance, edit found) { return true }
   }
 
   false
 }
 
 // Rims stand upright, so a line straight up from a point can only leave a slab through its walls.
-fn Slab.encloses(self, point: Vector, edit found: List<Int>) -> Bool {
+fn Slab.encloses(self, point: Vector, tolerance: F64, edit found: List<Int>) -> Bool {
   if not @box.contains_point(point) { return false }
-  @tree.query_box(Box { low: point, high: vec3(point.x, @box.high.y, point.z) }, edit found)
-  found.sum(wall => @walls[wall].crossing_above(point)) != 0
+
+  // The margin is well under a nudge, so it can't take a point back through a wall.
+  start = @off_ends(point, tolerance / 8.0)
+  @tree.query_box(Box { low: start, high: vec3(start.x, @box.high.y, start.z) }, edit found)
+  found.sum(wall => @walls[wall].crossing_above(start)) != 0
+}
+
+// Moves a point that's on one of the ends just inside it. A line up an end would pass some of the
+// walls' edges on one side and some on the other, as rounding had it.
+fn Slab.off_ends(self, point: Vector, margin: F64) -> Vector {
+  if @back.height_of(point).abs() < margin { return point + @back.normal * 2 * margin }
+  if @front.height_of(point).abs() < margin { return point - @front.normal * 2 * margin }
+  point
 }
 
 // If this is false, a shape with this footprint and box at most stands on one of the slab's ends.
