@@ -83,6 +83,11 @@ test "a turn that lies right on an older one adds nothing" {
   expect mesh.faces.last()?.step == 12
 }
 
+test "a turn adds nothing on an older one, even in a very wide hoop" {
+  growth = Growth.coil(12, widening: 1.0, radius: 1e6)
+  expect grow(Recipe { opening: Opening.ellipse(2.0, 2.0, 7), growth }, 30).faces.last()?.step == 12
+}
+
 test "a turn adds nothing on an older one, even where the pillar has pressed it to a fin" {
   // The arrowhead's barbs reach past the pivot, so their two sides are pressed together.
   arrowhead = [vec2(0.0, 0.0), vec2(4.0, 1.0), vec2(0.0, 2.0), vec2(2.0, 1.0)]
