@@ -93,6 +93,24 @@ test "a coil that doesn't widen lays no face on an older one" {
   expect verdict.intruding == 0 and verdict.missing == 0
 }
 
+// One more, and the thinnest outline would be refused as too fine.
+type Magnitude = Int where -3 <= it <= 5
+
+test "a coil that retraces itself adds nothing, whatever its proportions" (
+  outline: Outline,
+  steps_per_turn: Notch,
+  radius: Magnitude,
+  size: Notch,
+) {
+  (steps, scale) = (4 + 7 * steps_per_turn, 1000.0.powi(size - 2))
+  recipe = Recipe {
+    opening: Opening.polygon(outline.corners().map(corner => corner * scale), 8),
+    growth: Growth.coil(steps, widening: 1.0, radius: 5.0 * 10.0.powi(radius) * scale),
+  }
+
+  expect grow(recipe, 6 * steps).faces.last()?.step == steps
+}
+
 // Sums up one step's surface, in ways that don't depend on how it's cut into faces. These are its
 // area, the way that it faces, and where its weight is.
 fn surface_of(mesh: Mesh, step: Size) -> (F64, Vector, Vector) {
