@@ -164,7 +164,7 @@ fn Lip.advance(edit self, step: Size, vertex_count: Size) -> Patch fails CannotG
   rim = @next_rim(step)
   band = Band(@rim, rim, @recipe.opening.is_clockwise(), @recipe.growth.is_left_handed)
   walls = band.walls()
-  tolerance = closeness * reach(rim.map(vertex => vertex.position))
+  tolerance = closeness * reach(band.vertices.map(vertex => vertex.position))
   var patch = Patch(vertex_count, @numbers + List<Size?>.filled(rim.size, none))
   for i, trimmed in @solid.trim(walls, band.footprint, tolerance) {
     match trimmed {
