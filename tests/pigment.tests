@@ -49,6 +49,24 @@ test "a gland that's too narrow to reach a point colors the nearest one" {
   expect reds(recipe, 0) == [240, 0, 0, 0, 0, 0, 0, 0]
 }
 
+test "a copy that's halfway across the rim's last side isn't lost" {
+  glands = [Gland { place: 0.15, width: 0.0, copies: 5 }]
+  recipe = Recipe {
+    ..tube([Pigment { color: red, glands }]),
+    opening: Opening.ellipse(2.0, 2.0, 10),
+  }
+
+  ring = reds(recipe, 0)
+  expect ring[9] == 240 or ring[0] == 240
+}
+
+test "a stripe whose edges are on points of the rim is the same on both sides" {
+  glands = [Gland { width: 0.5 }]
+  recipe = Recipe { ..tube([Pigment { color: red, glands }]), opening: Opening.ellipse(2.2, 1.7) }
+  ring = reds(recipe, 0)
+  expect ring[1..] == ring[1..].reversed()
+}
+
 test "far more copies than points cover the rim, and take no longer" {
   recipe = tube([Pigment { color: red, glands: [Gland { width: 0.0, copies: 1 << 54 }] }])
   expect reds(recipe, 1) == List<u8>.filled(8, 240)
