@@ -164,7 +164,7 @@ fn pigment_of(dials: PigmentDials) -> Pigment {
   }
 }
 
-// The place isn't round, so that no gland's edge is right on a point, where rounding decides.
+// The place isn't round, since this model is in floats. A test in whole numbers has the ties.
 fn gland_of(dials: GlandDials) -> Gland {
   Gland {
     place: 0.01234 + 0.23 * F64(dials.place),
@@ -188,6 +188,36 @@ test "every ring has the model's colors, on a rim whose points are unevenly spac
   }
 
   expect has_model_colors(recipe, 20)
+}
+
+type Points = Int where 3 <= it <= 24
+type HalfSides = Int where 0 <= it <= 48
+
+// Everything is a whole number of half sides here, so middles and edges are often on a tie.
+test "a gland colors just the points that it reaches or is nearest to, ties included" (
+  points: Points,
+  place: HalfSides,
+  half_width: Notch,
+  more_copies: Notch,
+  drift: Notch,
+) {
+  (around, copies) = (2 * points, 1 + more_copies)
+  gland = Gland {
+    place: F64(place % around) / F64(around),
+    width: F64(min(2 * half_width, around)) / F64(around),
+    copies,
+    drift: F64(drift - 2) / F64(around),
+  }
+
+  pigments = [Pigment { color: red, glands: [gland] }]
+  recipe = Recipe { ..tube(pigments), opening: Opening.ellipse(2.0, 2.0, points) }
+  for step, ring in ring_colors(recipe, 2 * around) {
+    for i, color in ring {
+      // Multiplying by `copies` keeps the distance between two of them whole.
+      past = ((2 * i - place - (drift - 2) * step) * copies).floor_mod(around)
+      expect (color == red) == (min(past, around - past) <= max(half_width, 1) * copies)
+    }
+  }
 }
 
 test "pigment keeps to the model for hundreds of steps" {
