@@ -25,7 +25,8 @@
 - A ring is trimmed against all older steps, but not against itself. Spines that cross each other, or
   a fast twist against the pillar, can make one ring pass through itself.
 - An old spine stays whole, and pierces the turns that grow over it.
-- A spine's tip is on the rim point that's nearest its place. A gland always colors the nearest point.
+- A spine's tip is on the rim point that's nearest its place. A gland always colors the nearest point,
+  or both if it's halfway between two, and it colors a point that's right on its edge.
 - Rhythms and pigment count steps, so a spurt stretches ribs and patterns.
 - Pigment spreads, and waves run, from point to point. With more detail, they cover less of the rim.
 - A shell stops with `too_large` before any coordinate passes 1e30, and with `too_fine` before its

@@ -70,6 +70,9 @@ internal fn color_at(point: Size, ground: Color, stains: [Stain]) -> Color {
   Color.nearest(mixed)
 }
 
+// A gland reaches this much of the rim farther each way, so that rounding never decides a tie.
+const leeway = 1e-9
+
 fn Gland.secrete(self, opening: Opening, step: Size, edit levels: [Level]) {
   claim if @rhythm.phase(step) is none { levels == old levels }
 
@@ -79,8 +82,8 @@ fn Gland.secrete(self, opening: Opening, step: Size, edit levels: [Level]) {
   for point, edit level in levels {
     // A copy covers this point if its middle is from `low` to `high`.
     (behind, ahead) = opening.gaps_around(point)
-    low = opening.places[point] - max(behind, @width) / 2.0
-    high = opening.places[point] + max(ahead, @width) / 2.0
+    low = opening.places[point] - max(behind, @width) / 2.0 - leeway
+    high = opening.places[point] + max(ahead, @width) / 2.0 + leeway
     if ((low - first) * copies).ceil() <= (high - first) * copies { level = full }
   }
 }
