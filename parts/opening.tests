@@ -23,6 +23,14 @@ test "repeated points and a closing point are ignored" {
   expect Opening.polygon(drawn).points == Opening.polygon(corners).points
 }
 
+test "a closing point that misses the first only by rounding is ignored too" {
+  start = F64(each(0..20)) / 10.0
+  angles = List.filled_by(41, i => start + tau * F64(i) / 40.0)
+  circle = angles.map(angle => vec2(angle.cos(), angle.sin()))
+  expect Opening.polygon(circle) succeeds
+  expect Opening.polygon(circle).points == Opening.polygon(circle[..40]).points
+}
+
 test "an opening may be drawn in either direction" {
   expect not Opening.polygon(square()).is_clockwise()
   expect Opening.polygon(square().reversed()).is_clockwise()
