@@ -136,6 +136,37 @@ test "a drawing on a grid is refused just when it touches itself, and is otherwi
   expect drawn.all(corner => points.has(corner - middle))
 }
 
+type Slip = Int where -3 <= it <= 3
+
+fn outcome_of(drawn: [Point], is_rounded: Bool) -> List<Point>? {
+  opening = (if is_rounded {
+    Opening.rounded(drawn, 12)
+  } else {
+    Opening.polygon(drawn, 12)
+  }) catch _ {
+    return none
+  }
+
+  opening.points
+}
+
+test "repeating any corner, to within rounding, changes nothing at any size" (
+  pegs: [Peg; 4],
+  slip: (Slip, Slip),
+  size: Slip,
+  is_rounded: Bool,
+) {
+  if Set.of(pegs).size == 1 { return }  // There's no size for a slip to be small beside.
+  scale = 1e6.powi(size)
+  drawn = pegs.map(((x, y)) => vec2(F64(x), F64(y)) * scale)
+  for at in 1..=drawn.size + 1 {
+    again = drawn[(at - 1) % drawn.size] + vec2(F64(slip.0), F64(slip.1)) * 1e-15 * scale
+    var repeated = copy drawn
+    repeated.insert(min(at, drawn.size), again)
+    expect outcome_of(repeated, is_rounded) == outcome_of(drawn, is_rounded)
+  }
+}
+
 test "a crossing is found wherever it is in a long drawing" {
   var points = Opening.ellipse(2.0, 2.0, 30).points
   i = each(0..30)
