@@ -21,6 +21,8 @@
 - Ages are whole steps. Part of a step would need vertices that later move.
 - The opening always stands upright, and turns about the vertical. It never shrinks overall, and a
   step turns it by at most 90 degrees, even in a spurt.
+- A point that repeats the one before it, or closes the drawing, is ignored, even if it's off by up to
+  a ten-billionth of the drawing's size.
 - A new surface that lies exactly on an older one is trimmed too. So a step can add no faces.
 - A ring is trimmed against all older steps, but not against itself. Spines that cross each other, or
   a fast twist against the pillar, can make one ring pass through itself.

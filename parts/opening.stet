@@ -33,6 +33,9 @@ const default_detail = 96
 // Anything smaller is under 1e-30 across, and its faces' areas couldn't be squared.
 const min_area = 1e-60
 
+// Points closer than this fraction of a drawing's size differ only by rounding.
+const sameness = 1e-10
+
 // Joins the corners with straight lines, which are divided so that the rim has at least `detail`
 // points. Every corner is kept.
 pub fn Opening.polygon(corners: [Point], detail: Detail = default_detail) -> Opening
@@ -109,19 +112,34 @@ internal fn Opening.outward_at(self, point: Size) -> Point {
   if @is_clockwise() { along.perpendicular() } else { -along.perpendicular() }
 }
 
-// Drops repeated points, such as a last one that closes the outline, and refuses an outline that
-// has no clear inside.
+// Drops repeated points, and refuses an outline that has no clear inside.
 fn checked_outline(drawn: [Point]) -> List<Point> fails BadOpening {
   if not drawn.all(p => p.x.abs() <= max_coordinate and p.y.abs() <= max_coordinate) {
     fail :out_of_range
   }
 
-  var points = copy drawn
-  points.dedup()
-  if points.size > 1 and points.first() == points.last() { _ = points.pop() }
+  points = without_repeats(drawn)
   if points.size < 3 { fail :no_area }
   if crosses_itself(points) { fail :crosses_itself }
   if signed_area(points).abs() < min_area { fail :no_area }
+  points
+}
+
+// Drops each point that repeats the one before it, and any last ones that only close the outline.
+fn without_repeats(drawn: [Point]) -> List<Point> {
+  [first, ..] = drawn else return []
+  var size = 0.0
+  for point in drawn { size = max(size, (point - first).length()) }
+
+  var points: List<Point> = [first]
+  for point in drawn {
+    if (point - points[points.size - 1]).length() > sameness * size { points.push(point) }
+  }
+
+  while points.size > 1 and (points[points.size - 1] - first).length() <= sameness * size {
+    _ = points.pop()
+  }
+
   points
 }
 
