@@ -31,6 +31,10 @@ test "a closing point that misses the first only by rounding is ignored too" {
   expect Opening.polygon(circle).points == Opening.polygon(circle[..40]).points
 }
 
+test "a side that's short, but far longer than rounding, is kept" {
+  expect Opening.polygon(square() + [vec2(10.0, 10.0 + 1e-8)], 3).points.size == 5
+}
+
 test "an opening may be drawn in either direction" {
   expect not Opening.polygon(square()).is_clockwise()
   expect Opening.polygon(square().reversed()).is_clockwise()
@@ -66,6 +70,22 @@ test "a rounded square has even spacing and no corners, and starts by its first 
     expect 0.9 < point.length() < 0.95
     expect side_length(points, i).is_near(side_length(points, 0), 1e-3)
   }
+}
+
+test "a rounded drawing lies on the curve that its corners control" {
+  // A cubic B-spline passes a corner at four sixths of it and a sixth of each of its neighbors.
+  expect (Opening.rounded(square(), 40).points[0] - vec2(-2.0, -2.0) / 3).length() < 2e-4
+}
+
+test "a rim of three points is centered like any other" {
+  points = Opening.ellipse(4.0, 2.0, 3).points
+  expect points[0].x.is_near(1.5, 1e-12) and points[1].x.is_near(-1.5, 1e-12)
+}
+
+test "straight out of a corner so sharp that its sides cancel is the way that it points" {
+  needle = drawing([(0.0, 0.0), (4.0, 0.0), (0.0, 1e-17), (0.0, 2.0), (-2.0, 2.0), (-2.0, 0.0)])
+  expect Opening.polygon(needle, 3).outward_at(1) == vec2(1.0, 0.0)
+  expect Opening.polygon(needle.reversed(), 3).outward_at(4) == vec2(1.0, 0.0)
 }
 
 test "an ellipse has its width and height" {

@@ -67,6 +67,11 @@ test "a stripe whose edges are on points of the rim is the same on both sides" {
   expect ring[1..] == ring[1..].reversed()
 }
 
+test "a stripe that stops just short of a point leaves it clean" {
+  recipe = tube([Pigment { color: red, glands: [Gland { width: 0.25 - 1e-7 }] }])
+  expect reds(recipe, 0) == [240, 0, 0, 0, 0, 0, 0, 0]
+}
+
 test "far more copies than points cover the rim, and take no longer" {
   recipe = tube([Pigment { color: red, glands: [Gland { width: 0.0, copies: 1 << 54 }] }])
   expect reds(recipe, 1) == List<u8>.filled(8, 240)

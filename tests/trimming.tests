@@ -96,6 +96,15 @@ test "a turn adds nothing on an older one, even where the pillar has pressed it 
     == 12
 }
 
+test "a fin that half covers an older one is trimmed at any size" {
+  scale = each(1e-29, 1.0, 1e28)
+  arrowhead = [vec2(0.0, 0.0), vec2(4.0, 1.0), vec2(0.0, 2.0), vec2(2.0, 1.0)]
+  opening = Opening.polygon(arrowhead.map(corner => corner * scale), 24)
+  growth = Growth.coil(12, widening: 1.0, radius: scale, drop: 0.1 * scale)
+  verdict = judge(Recipe { opening, growth }, 26)
+  expect verdict.intruding == 0 and verdict.missing == 0 and verdict.trimmed > 100
+}
+
 test "a square tube that sinks by a quarter of its height shows just that much more wall" {
   opening = Opening.polygon(rectangle(2.0, 2.0), 4)
   recipe = Recipe { opening, growth: Growth.coil(4, widening: 1.0, radius: 3.0, drop: 0.5) }
