@@ -76,7 +76,14 @@ tip, and a shell's age is the number of its latest step.
   welded to it, and the pieces of a cut face can meet in T-junctions.
 
 Growing takes about a microsecond a face: 80 ms for the snail, and a second and 400 MB for a million
-faces. A coil that neither widens nor drops keeps grazing its own surface, and is some 25 times slower.
+faces. Three things cost more than that, and nothing limits them, so bound an age or a `detail` that
+comes from a user:
+
+- A ring is cut against every older turn that it reaches. In a coil that neither widens nor drops,
+  that's all of them, so time grows with the square of the turns or faster. With 48 points and about 50
+  steps a turn, 8 turns take up to 0.4 s, and 32 take 1 to 12 s.
+- Past some 50,000 steps, time grows with the square of the age. 320,000 steps take at least 6 s.
+- Checking a drawing takes time in the square of its points, and 2 s for 40,000.
 
 ## What's proved
 These hold for every call that returns. Only `rim_at` is proved never to panic. Elsewhere, indexes and
@@ -109,9 +116,10 @@ opening's points as given, and share no other geometry with the package.
 | What | How it's tested |
 |-|-|
 | The path, twist, pillar, ribs, spines and spurts are where the recipe says | `rim_at` against a model that walks the path in small moves, on generated recipes |
-| No new face lies inside an older turn, and nothing else is trimmed | Three sample points in each face, judged by solid angles, on generated and chosen shells and on every 23rd ring of each adult specimen. So a sliver could be missed. Against a straight tube, trimming is also checked by exact areas |
+| No new face lies inside an older turn or flat on its surface, and nothing else is trimmed | Three sample points in each face, judged by solid angles, on generated and chosen shells and on every 23rd ring of each adult specimen. So a sliver could be missed. Against a straight tube and a fin, trimming is also checked by exact areas |
 | Each face, whole or cut, faces outward, has the normals and colors of the untrimmed surface, and covers no other piece | Against a model, on the same generated shells and specimens. It reads each ring's colors from a straight tube that the package grows |
-| Glands, waves, spreading and fading give the colors that the recipe says | That tube against a model, on generated pigments |
+| A left-handed shell's surface is the mirror image of the right-handed one's. Where it's cut, the pieces may differ | Each step's area, direction and middle, on generated shells, and face by face on a horn |
+| Glands, waves, spreading and fading give the colors that the recipe says | That tube against a model, on generated pigments. Glands on a tie are compared with whole numbers |
 | A drawing is refused just when it crosses or touches itself, has no area or is out of range | Against a model on a small grid, and by examples |
 | A recipe is either refused or gives finite positions and unit normals | Generated settings from the whole of each type's range, and openings of extreme sizes |
 | The PLY text | One example. No other program has read it |
