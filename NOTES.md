@@ -1,18 +1,9 @@
 # Notes
 
 ## Open questions
-- SPEC.md doesn't say whether a shell has thickness. Here it's one sheet, so a jeweler has to thicken
-  it in a modeling program before printing it.
-- SPEC.md doesn't say what happens if the opening reaches past the point that it turns about, where
-  its rim would have to grow backward. Here that part is pressed flat just short of the point, and
-  becomes the pillar that a snail has down its middle. Where two sides of the opening are pressed
-  together, they make a fin of two sheets back to back, which can flicker if their colors differ. The
-  alternative is to refuse such a recipe, or to keep just one of the sheets.
-- SPEC.md doesn't say whether a mesh has to be watertight. Here a cut face touches the older surface
-  without being welded to it, since welding would mean splitting faces that are already laid. A
-  printer may need a separate step that welds a finished mesh.
-- SPEC.md gives no largest age or detail. Here there's none, so a huge one runs out of time or memory,
-  and a `detail` near the largest Int panics. The alternative is a limit that refuses it with a reason.
+- How wide does a hollow's way out have to be? Here any gap that the wall leaves counts, however small,
+  though resin may not drain through a pinhole. The alternative is to fill a hollow whose way out is
+  under some width.
 
 ## Rules that must always hold
 1. Growing further never changes a vertex, a color or a face that's already there.
@@ -23,9 +14,19 @@
 6. Pigment comes only from where I put it. Spreading neither makes nor loses any, and fading never
    adds any.
 7. A recipe that can't be grown is refused with a reason. I never get a mesh with broken numbers.
+8. Every solid is closed and in one piece, with no sealed pocket, so it prints without repair.
+9. No part of a solid is thinner than the wall that I asked for.
+10. Making a solid never changes the shell, and the same recipe, age and settings always give the same
+    solid, however far the shell has grown since.
 
 ## Other rules
 - Ages are whole steps. Part of a step would need vertices that later move.
+- Age and detail have no limit, so a huge one runs out of time or memory, and a `detail` near the
+  largest Int panics.
+- The growing mesh is one unwelded sheet. Only a solid has a thickness, and is watertight.
+- The part of an opening that reaches past the point that it turns about is pressed flat just short of
+  that point, and becomes the pillar. Two sides that are pressed together make a fin of two sheets back
+  to back, which can flicker if their colors differ.
 - The opening always stands upright, and turns about the vertical. It never shrinks overall, and a
   step turns it by at most 90 degrees, even in a spurt.
 - A point that repeats the one before it, or closes the drawing, is ignored, even if it's off by up to
@@ -41,3 +42,17 @@
 - A shell stops with `too_large` before any coordinate passes 1e30, and with `too_fine` before its
   opening or its advance is under a ten-millionth of its size. It stops one step early, since a ring's
   normals depend on the next ring.
+- A solid's size is from 1 to 1,000 mm, and its wall from a hundredth to a quarter of the size, ends
+  included. Any other, or an age that the shell hasn't reached, is refused with a reason. A wall that
+  misses a hundredth only by rounding is accepted.
+- A solid's surface is the mesh for its age, scaled so that the longest side of its box plus one wall
+  is the size, and centered on the origin.
+- A solid holds every point within half a wall of that surface, and reaches at most six tenths of a
+  wall from it, or a whole wall in a crease or a narrow gap. A hollow with no way out is filled.
+- A filled solid also holds the space that the rim has swept, and reaches as far beyond that.
+- A solid's faces point outward, have an area and don't cross, and each edge belongs to two that run
+  along it in opposite directions. That holds for its STL file too.
+- A solid's vertex has the color of the nearest point of the surface, even on a filled one's lid. A
+  face has the step that laid the point nearest to one of its corners.
+- At 30 mm with a 0.8 mm wall, each adult specimen's solid has under a million faces, and takes under
+  10 seconds.
