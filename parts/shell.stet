@@ -4,12 +4,12 @@ part stages
 
 import ./band { Band }
 import ./history { History, are_below }
+import ./interior { Interior }
 import ./mesh { Face, Mesh, Vertex }
 import ./numbers { reach }
 import ./patch { Patch, are_all_below }
 import ./pigment { Stain, color_at }
 import ./recipe { CannotGrow, Recipe }
-import ./solid { Solid }
 import ./triangle { Plane }
 
 // When trimming, points closer than this fraction of the shell's size count as touching. It's far
@@ -51,7 +51,7 @@ pub spec fn mesh_for(recipe: Recipe, age: Size) -> Mesh? {
 // The growing edge. It makes each step's faces, and can't reach the ones that are already laid.
 type Lip {
   recipe: Recipe,
-  solid: Solid,
+  interior: Interior,
   stains: List<Stain>,
   plane: Plane,  // The one that the rim lies in.
   rim: List<Vertex>,
@@ -146,7 +146,7 @@ fn Lip.new(recipe: Recipe) -> Lip {
   plane = Plane { point: recipe.tip(), normal: recipe.frame_at(0).forward }
   tip = Vertex { position: plane.point, normal: -plane.normal, color: recipe.color }
   stains = recipe.pigments.map(pigment => Stain(pigment, recipe.opening))
-  Lip { recipe, solid: Solid(), stains, plane, rim: [tip], numbers: [none] }
+  Lip { recipe, interior: Interior(), stains, plane, rim: [tip], numbers: [none] }
 }
 
 // Moves on to the rim of `step`, and returns what that adds to a mesh of `vertex_count` vertices.
@@ -166,7 +166,7 @@ fn Lip.advance(edit self, step: Size, vertex_count: Size) -> Patch fails CannotG
   walls = band.walls()
   tolerance = closeness * reach(band.vertices.map(vertex => vertex.position))
   var patch = Patch(vertex_count, @numbers + List<Size?>.filled(rim.size, none))
-  for i, trimmed in @solid.trim(walls, band.footprint, tolerance) {
+  for i, trimmed in @interior.trim(walls, band.footprint, tolerance) {
     match trimmed {
       :whole => patch.add_whole(band, band.triangles[i])
       :pieces(pieces) => for piece in pieces { patch.add_piece(band, band.triangles[i], piece) }
@@ -175,7 +175,7 @@ fn Lip.advance(edit self, step: Size, vertex_count: Size) -> Patch fails CannotG
 
   frame = @recipe.frame_at(step)
   plane = Plane { point: frame.center, normal: frame.forward }
-  @solid.add_slab(@plane, plane, walls)
+  @interior.add_slab(@plane, plane, walls)
   @plane = plane
   @numbers = copy patch.numbers[@rim.size..]
   @rim = rim

@@ -16,14 +16,14 @@ type Box = space.Bounds<F64>
 type Slab { back: Plane, front: Plane, box: Box, walls: List<Triangle>, tree: bvh.Tree }
 
 // A box around each run of slabs lets a search skip most of a long shell.
-internal type Solid { slabs: List<Slab> = [], run_boxes: List<Box> = [] }
+internal type Interior { slabs: List<Slab> = [], run_boxes: List<Box> = [] }
   claim @run_boxes.size == @slabs.size.ceil_div(run_length)
   claim if @has_no_nan() {
     every step, slab in @slabs { holds(@run_boxes[step / run_length], slab.box) }
   }
 
 // Only a box with a NaN in it fails to hold itself.
-spec fn Solid.has_no_nan(self) -> Bool {
+spec fn Interior.has_no_nan(self) -> Bool {
   every slab in @slabs { holds(slab.box, slab.box) }
 }
 
@@ -41,9 +41,9 @@ const run_length = 16
 // What's left of a triangle. There are no pieces if it's all inside.
 internal type Trimmed = whole | pieces(List<Piece>)
 
-internal fn Solid.new() -> Solid { Solid {} }
+internal fn Interior.new() -> Interior { Interior {} }
 
-internal fn Solid.add_slab(edit self, back: Plane, front: Plane, take walls: List<Triangle>) {
+internal fn Interior.add_slab(edit self, back: Plane, front: Plane, take walls: List<Triangle>) {
   tree = bvh.new(walls.map(box_of))
   if @slabs.size % run_length == 0 { @run_boxes.push(Box.empty()) }
   edit run_box = @run_boxes[@slabs.size / run_length]
@@ -51,10 +51,10 @@ internal fn Solid.add_slab(edit self, back: Plane, front: Plane, take walls: Lis
   @slabs.push(Slab { back, front, box: tree.bounds(), walls, tree })
 }
 
-// Returns what's left of each triangle outside the solid. A part that lies on the solid's surface
-// goes too, since the older surface is the one that's kept. Seen from above, the triangles all lie
-// within the hull of `footprint`.
-internal fn Solid.trim(
+// Returns what's left of each triangle outside the interior. A part that lies on the interior's
+// surface goes too, since the older surface is the one that's kept. Seen from above, the triangles
+// all lie within the hull of `footprint`.
+internal fn Interior.trim(
   self,
   triangles: [Triangle],
   footprint: [Vector],
@@ -73,7 +73,7 @@ internal fn Solid.trim(
 }
 
 // Returns the steps whose slabs may overlap a shape.
-fn Solid.steps_near(self, footprint: [Vector], box: Box, tolerance: F64) -> List<Size> {
+fn Interior.steps_near(self, footprint: [Vector], box: Box, tolerance: F64) -> List<Size> {
   // The runs only save time. No slab is passed over, however old it is.
   claim @has_all_near(result, @slabs.size, footprint, box, tolerance)
 
@@ -93,7 +93,7 @@ fn Solid.steps_near(self, footprint: [Vector], box: Box, tolerance: F64) -> List
 }
 
 // Whether `steps` has each step before `end` whose slab may overlap the shape.
-spec fn Solid.has_all_near(
+spec fn Interior.has_all_near(
   self,
   steps: [Size],
   end: Int,
@@ -109,7 +109,7 @@ spec fn Solid.has_all_near(
 }
 
 // `nearby` lists the only slabs that can matter, and `found` is scratch space.
-fn Solid.trim_one(
+fn Interior.trim_one(
   self,
   triangle: Triangle,
   nearby: [Size],
@@ -134,7 +134,7 @@ fn Solid.trim_one(
   }
 
   // No wall passes through a piece now, so its middle speaks for all of it. If it lies on a wall,
-  // then the solid is just to one side of it, unless that wall is a fin.
+  // then the interior is just to one side of it, unless that wall is a fin.
   nudge = plane.normal * tolerance
   var kept = List<Piece>()
   for piece in pieces {
@@ -152,7 +152,7 @@ fn Solid.trim_one(
   if kept == pieces { :whole } else { :pieces(kept) }
 }
 
-fn Solid.encloses(
+fn Interior.encloses(
   self,
   point: Vector,
   steps: [Size],
@@ -194,7 +194,7 @@ inline fn Slab.may_overlap(self, footprint: [Vector], box: Box, tolerance: F64) 
       or lies_in(@front, footprint, tolerance))
 }
 
-// A shape that lies flat between two slabs reaches into neither, but it's inside the solid.
+// A shape that lies flat between two slabs reaches into neither, but it's inside the interior.
 fn lies_in(plane: Plane, footprint: [Vector], tolerance: F64) -> Bool {
   footprint.all(corner => plane.height_of(corner).abs() <= tolerance)
 }

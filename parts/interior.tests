@@ -1,13 +1,13 @@
 import math { tau }
 import vectors { Vec2, vec2 }
 
-fn square_tube() -> Solid {
+fn square_tube() -> Interior {
   tube([vec2(0.0, 0.0), vec2(2.0, 0.0), vec2(2.0, 2.0), vec2(0.0, 2.0)])
 }
 
 // A straight tube along z, from 0 to 40, which is then turned about the vertical.
-fn tube(rim: [Vec2<F64>], degrees: F64 = 0.0) -> Solid {
-  var solid = Solid()
+fn tube(rim: [Vec2<F64>], degrees: F64 = 0.0) -> Interior {
+  var interior = Interior()
   for step in 0..40 {
     (back, front) = (F64(step), F64(step + 1))
     var walls = List<Triangle>()
@@ -19,10 +19,10 @@ fn tube(rim: [Vec2<F64>], degrees: F64 = 0.0) -> Solid {
     }
 
     walls = walls.map(wall => wall.turned(degrees))
-    solid.add_slab(plane_at(back, degrees), plane_at(front, degrees), walls)
+    interior.add_slab(plane_at(back, degrees), plane_at(front, degrees), walls)
   }
 
-  solid
+  interior
 }
 
 fn plane_at(z: F64, degrees: F64) -> Plane {
@@ -39,13 +39,13 @@ fn Triangle.turned(self, degrees: F64) -> Triangle {
   Triangle { a: turned(@a, degrees), b: turned(@b, degrees), c: turned(@c, degrees) }
 }
 
-fn left_of(solid: Solid, triangle: Triangle) -> Trimmed {
-  solid.trim([triangle], [triangle.a, triangle.b, triangle.c], 1e-9)[0]
+fn left_of(interior: Interior, triangle: Triangle) -> Trimmed {
+  interior.trim([triangle], [triangle.a, triangle.b, triangle.c], 1e-9)[0]
 }
 
-fn area_left(solid: Solid, triangle: Triangle) -> F64 {
+fn area_left(interior: Interior, triangle: Triangle) -> F64 {
   :pieces(pieces) =
-    left_of(solid, triangle) else return area_of([triangle.a, triangle.b, triangle.c])
+    left_of(interior, triangle) else return area_of([triangle.a, triangle.b, triangle.c])
   var area = 0.0
   for piece in pieces { area += area_of(piece.map(weights => triangle.at(weights))) }
   area
