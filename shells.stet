@@ -12,6 +12,7 @@ import ./parts/recipe as recipes
 import ./parts/rhythm
 import ./parts/sculpture
 import ./parts/shell
+import ./parts/stl
 import ./parts/waves
 
 // Returns the mesh of a shell that has grown for `age` steps. To watch one grow, keep a Shell.
@@ -40,6 +41,9 @@ pub fn grow(recipe: Recipe, age: Size) -> Mesh fails CannotGrow {
 
 // Returns the text of an ASCII PLY file, with normals, colors, and a `step` property on each face.
 pub fn to_ply(grown: Mesh) -> Text { ply.encode(grown) }
+
+// Returns the bytes of a binary STL file, which has just the shape, with no colors or steps.
+pub fn to_stl(printed: Mesh) -> List<u8> { stl.encode(printed) }
 
 pub type Shell = shell.Shell
 pub type Recipe = recipes.Recipe
