@@ -1,0 +1,27 @@
+import vectors { vec3 }
+
+// A hollow ball whose wall is from 1 to 2 from the origin, with a hole drilled down from its top.
+fn drilled_ball(point: Vector, hole: F64) -> F64 {
+  wall = (point.length() - 1.5).abs() - 0.5
+  if point.y > 0.0 { max(wall, hole - point.xz().length()) } else { wall }
+}
+
+test "a sealed pocket is filled" {
+  field = Field(vec3(2.0, 2.0, 2.0), point => drilled_ball(point, -1.0))
+  field.lattice.each_node(node => { expect field.holds(node) == (node.position().length() < 2.0) })
+}
+
+test "a hollow that leads out stays empty" {
+  field = Field(vec3(2.0, 2.0, 2.0), point => drilled_ball(point, 0.1))
+  expect not field.holds(Node { x: 0, y: 0, z: 0 })
+  field.lattice.each_node(node => {
+    expect field.holds(node) == (drilled_ball(node.position(), 0.1) < 0.0)
+  })
+}
+
+test "the flood gets all the way around a shape that fills its extent" {
+  field = Field(vec3(0.75, 0.75, 0.75), point => point.max_abs_component() - 0.750001)
+  field.lattice.each_node(node => {
+    expect field.holds(node) == (node.position().max_abs_component() <= 0.75)
+  })
+}
