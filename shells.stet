@@ -12,6 +12,7 @@ import ./parts/recipe as recipes
 import ./parts/rhythm
 import ./parts/sculpture
 import ./parts/shell
+import ./parts/solid
 import ./parts/stl
 import ./parts/waves
 
@@ -48,6 +49,9 @@ pub fn to_stl(printed: Mesh) -> List<u8> { stl.encode(printed) }
 pub type Shell = shell.Shell
 pub type Recipe = recipes.Recipe
 pub type CannotGrow = recipes.CannotGrow
+
+pub type Solid = solid.Solid
+pub type CannotMakeSolid = solid.CannotMakeSolid
 
 pub type Finite = numbers.Finite
 pub type Positive = numbers.Positive

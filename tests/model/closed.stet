@@ -1,10 +1,11 @@
 // A slow, plain judge of whether a mesh would print without repair.
 
 import graph { UnionFind }
+import math { pi }
 import shells { Mesh, Vector }
 import extra/space
 import extra/space/bvh
-import ./triangles { Triangle, area_vector, corners_of }
+import ./triangles { Triangle, area_vector, corners_of, half_angle_of }
 
 pub type Flaw = no_area | open_edge | shared_edge | pinched | not_one_piece | inside_out | crosses
 
@@ -43,6 +44,13 @@ pub fn volume_of(mesh: Mesh) -> F64 {
   }
 
   volume
+}
+
+// A closed mesh fills the whole view from inside it, and adds up to none of it from outside.
+pub fn holds(mesh: Mesh, point: Vector) -> Bool {
+  var half_angle = 0.0
+  for face in mesh.faces { half_angle += half_angle_of(corners_of(mesh, face), point) }
+  half_angle > pi
 }
 
 // Whether a walk around some vertex comes back before it has passed all the faces there.

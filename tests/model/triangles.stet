@@ -20,6 +20,13 @@ pub fn distance_to(point: Vector, t: Triangle) -> F64 {
   (closest_point_on_triangle(point, t[0], t[1], t[2]) - point).length()
 }
 
+// Returns half the solid angle that a triangle fills. It's positive from behind the triangle.
+pub fn half_angle_of(t: Triangle, point: Vector) -> F64 {
+  (a, b, c) = (t[0] - point, t[1] - point, t[2] - point)
+  (la, lb, lc) = (a.length(), b.length(), c.length())
+  a.dot(b.cross(c)).atan2(la * lb * lc + a.dot(b) * lc + b.dot(c) * la + c.dot(a) * lb)
+}
+
 // Returns how close to a surface counts as on it, near this rim.
 pub fn margin_at(rim: [Vector]) -> F64 {
   1e-7 * (rim.map(point => point.length()).max_by(length => length) else 0.0)

@@ -5,7 +5,7 @@ import math { pi }
 import shells { Count, Recipe, Vector, grow }
 import ./rims { rims_of, tip_of }
 import ./triangles {
-  Triangle, area_vector, cone, corners_of, distance_to, margin_at, untrimmed_band,
+  Triangle, area_vector, cone, corners_of, distance_to, half_angle_of, margin_at, untrimmed_band,
 }
 
 // How many sample points were rightly kept, rightly trimmed, left inside an older turn or flat on
@@ -113,12 +113,6 @@ fn Slab.is_coated(self, face: Triangle, point: Vector, margin: F64) -> Bool {
 fn Slab.holds(self, point: Vector) -> Bool {
   if not @is_near(point, 0.0) { return false }
   var half_angle = 0.0
-  for t in @surface {
-    (a, b, c) = (t[0] - point, t[1] - point, t[2] - point)
-    (la, lb, lc) = (a.length(), b.length(), c.length())
-    half_angle += a.dot(b.cross(c))
-      .atan2(la * lb * lc + a.dot(b) * lc + b.dot(c) * la + c.dot(a) * lb)
-  }
-
+  for t in @surface { half_angle += half_angle_of(t, point) }
   half_angle.abs() > pi
 }

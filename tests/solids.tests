@@ -1,0 +1,96 @@
+import vectors { vec3 }
+import extra/space
+import ../shells {
+  Color, Gland, Growth, Mesh, Opening, Pigment, Recipe, Rhythm, Ribs, Shell, Solid, Vector,
+}
+import ./helpers { rectangle }
+import ./model/closed { flaw_of, holds, volume_of }
+import ./model/triangles { corners_of }
+
+// At age 35, size 41 and wall 1, its scale is 1, and it runs from z = -20 to z = 20.
+fn tube() -> Recipe {
+  Recipe { opening: Opening.polygon(rectangle(10.0, 10.0)), growth: Growth { advance: 1.0 } }
+}
+
+fn grown(recipe: Recipe, age: Size) -> Shell {
+  var shell = Shell(recipe)
+  shell.grow_to(age)
+  shell
+}
+
+fn box_of(solid: Solid) -> Vector {
+  space.Bounds.from_points(solid.mesh.vertices.map(vertex => vertex.position)).size()
+}
+
+test "the hollow tube has its size, its wall and its volume" {
+  set_time_limit(120s)
+  solid = grown(tube(), 35).solid_at(35, size: 41.0, wall: 1.0)
+  box = box_of(solid)
+  expect 11.0 <= box.x <= 11.2 and 11.0 <= box.y <= 11.2 and 41.0 <= box.z <= 41.2
+  expect [4.5, 5.0, 5.5, -4.5, -5.5].all(x => holds(solid.mesh, vec3(x, 0.0, 0.0)))
+  expect not [0.0, 2.0, 4.4, 5.6, -4.4, -5.6].any(x => holds(solid.mesh, vec3(x, 0.0, 0.0)))
+  expect 1540.0 <= solid.volume <= 1950.0 and volume_of(solid.mesh).is_near(solid.volume, 1e-6)
+}
+
+test "the hollow behind a neck is filled just if the wall seals the neck" {
+  set_time_limit(120s)
+  (height, is_sealed) = each((-0.95, true), (-0.5, false))
+  ribs = Ribs { rhythm: Rhythm { period: 100, lasts: 9, start: 11 }, height }
+  solid = grown(Recipe { ..tube(), ribs: [ribs] }, 35).solid_at(35, size: 41.0, wall: 1.0)
+  expect holds(solid.mesh, vec3(0.0, 0.0, -10.0)) == is_sealed
+  expect not holds(solid.mesh, vec3(0.0, 0.0, 15.0))
+}
+
+test "a solid has the colors and the steps of the surface, inside and out" {
+  set_time_limit(120s)
+  (white, black) = (Color.hex(0xffffff), Color.hex(0))
+  pigment = Pigment { color: black, glands: [Gland { rhythm: Rhythm { period: 1, start: 18 } }] }
+  shell = grown(Recipe { ..tube(), color: white, pigments: [pigment] }, 35)
+  mesh = shell.solid_at(35, size: 41.0, wall: 1.0).mesh
+  expect mesh.vertices.all(vertex => vertex.position.z >= 0.0 or vertex.color == white)
+  expect mesh.vertices.all(vertex => vertex.position.z <= 5.0 or vertex.color == black)
+  expect mesh.faces.all(face => face.step <= 35)
+  ring = mesh.faces.filter(face => corners_of(mesh, face).all(corner => 10.0 <= corner.z <= 11.0))
+  expect not ring.is_empty() and ring.all(face => 25 <= face.step <= 27)
+}
+
+test "a solid is the same however far the shell has grown since" {
+  var shell = grown(tube(), 6)
+  solid = shell.solid_at(6, size: 8.0, wall: 2.0)
+  expect shell.solid_at(each(7, -1, Int.max_value()), size: 8.0, wall: 2.0) fails :age_not_reached
+  shell.grow_to(9)
+  expect shell.solid_at(6, size: 8.0, wall: 2.0) == solid
+  expect shell.solid_at(7, size: 8.0, wall: 2.0) != solid
+}
+
+test "a size or a wall that's out of range is refused" {
+  shell = grown(tube(), 35)
+  (nan, infinity) = (0.0 / 0.0, F64.infinity())
+  for wall in [0.29, 0.299_999_999_999, 7.500_000_000_001, 7.6, 0.0, -1.0, nan, infinity] {
+    expect shell.solid_at(35, 30.0, wall) fails :bad_wall
+  }
+
+  for (size, wall) in [
+    (0.9, 0.1),
+    (1001.0, 20.0),
+    (infinity, 1.0),
+    (infinity, infinity),
+    (nan, 1.0),
+  ] {
+    expect shell.solid_at(35, size, wall) fails :bad_size
+  }
+}
+
+test "the thickest wall gives a solid, at the smallest size and the largest" {
+  size = each(1.0, 30.0, 1000.0)
+  solid = grown(tube(), 35).solid_at(35, size, wall: size / 4.0)
+  expect flaw_of(solid.mesh) is none and size <= box_of(solid).z <= 1.05 * size
+}
+
+// A needle has few faces, even with a thin wall.
+test "the thinnest wall gives a solid, even if rounding leaves it just short" {
+  (size, wall) = each((1.0, 0.01), (1.1, 0.011), (30.0, 0.3), (1000.0, 10.0))
+  needle =
+    grown(Recipe { opening: Opening.ellipse(1.0, 1.0, 3), growth: Growth { advance: 1e3 } }, 1)
+  expect size <= box_of(needle.solid_at(1, size, wall)).z <= size + 0.2 * wall
+}
