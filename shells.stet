@@ -51,6 +51,7 @@ pub type Recipe = recipes.Recipe
 pub type CannotGrow = recipes.CannotGrow
 
 pub type Solid = solid.Solid
+pub type Fill = solid.Fill
 pub type CannotMakeSolid = solid.CannotMakeSolid
 
 pub type Finite = numbers.Finite

@@ -10,7 +10,7 @@ import ./numbers { reach }
 import ./patch { Patch, are_all_below }
 import ./pigment { Stain, color_at }
 import ./recipe { CannotGrow, Recipe }
-import ./solid { CannotMakeSolid, Solid }
+import ./solid { CannotMakeSolid, Fill, Solid }
 import ./triangle { Plane }
 
 // When trimming, points closer than this fraction of the shell's size count as touching. It's far
@@ -128,9 +128,11 @@ pub fn Shell.mesh_at(self, age: Size) -> Mesh? {
 
 // Returns a solid to print, of the shell as it was at that age. The size and the wall are in
 // millimeters. Any numbers may be passed, since those that are out of range are refused.
-pub fn Shell.solid_at(self, age: Int, size: F64, wall: F64) -> Solid fails CannotMakeSolid {
+pub fn Shell.solid_at(self, age: Int, size: F64, wall: F64, fill: Fill = :hollow) -> Solid
+    fails CannotMakeSolid {
   if not (0 <= age <= @age()) { fail :age_not_reached }
-  Solid.around(@mesh_at(age) else panic("it has been that age"), size, wall)
+  mesh = @mesh_at(age) else panic("it has been that age")
+  Solid.of(@lip.recipe, age, mesh, size, wall, fill)
 }
 
 fn lay_step(edit history: History, edit lip: Lip) fails CannotGrow {

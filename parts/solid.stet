@@ -5,13 +5,18 @@
 
 import vectors { vec3 }
 import ./lattice { spacing }
+import ./lid { Lid }
 import ./mesh { Face, Mesh, Vertex }
 import ./numbers { Vector }
+import ./recipe { Recipe }
 import ./skin { Skin }
 import ./surface { Surface }
 
 // The mesh is in millimeters, and the volume is in cubic millimeters.
 pub data Solid { mesh: Mesh, volume: F64 }
+
+// A filled solid also holds all the space that the rim has swept, so its opening has a flat lid.
+pub type Fill = hollow | filled
 
 pub type CannotMakeSolid = bad_size | bad_wall | age_not_reached
 
@@ -34,29 +39,62 @@ const reach = 0.55
 // It's a hundredth, less enough that rounding doesn't refuse a wall of 0.011 at a size of 1.1.
 const thinnest_wall = 0.009_999_999_999_999_99
 
-internal fn Solid.around(take mesh: Mesh, size: F64, wall: F64) -> Solid fails CannotMakeSolid {
+// What the wall is put around. A filled solid has a lid, which makes a sealed pocket of all the
+// space that the rim has swept.
+type Core { surface: Surface, lid: Lid? }
+
+// `mesh` is the one that the recipe has at that age.
+internal fn Solid.of(
+  recipe: Recipe,
+  age: Size,
+  take mesh: Mesh,
+  size: F64,
+  wall: F64,
+  fill: Fill,
+) -> Solid fails CannotMakeSolid {
   if not (1.0 <= size <= 1000.0) { fail :bad_size }
   if not (size * thinnest_wall <= wall <= size / 4.0) { fail :bad_wall }
 
   surface = Surface(mesh, size / wall - 1.0)
-  skin = Skin(surface.extent() + vec3(reach, reach, reach), point => height_at(point, surface))
-  printed = colored(skin, surface, wall)
+  lid = if fill is :filled { lid_of(recipe, age, surface) } else { none }
+  core = Core { surface, lid }
+  skin = Skin(core.extent() + vec3(reach, reach, reach), point => core.height_at(point))
+  printed = colored(skin, core, wall)
   Solid { mesh: printed, volume: volume_of(printed) }
 }
 
-// Past one edge of the lattice from the skin, all that matters is that a point is outside it.
-fn height_at(point: Vector, surface: Surface) -> F64 {
-  spot = surface.nearest_within(point, reach + spacing) else return spacing
-  (point - spot.position).length() - reach
+fn lid_of(recipe: Recipe, age: Size, surface: Surface) -> Lid {
+  rim = recipe.rim_at(age) catch _ { panic("a shell has grown this rim") }
+  Lid(rim.map(point => surface.place(point)), recipe.frame_at(age).forward)
 }
 
-fn colored(skin: Skin, surface: Surface, wall: F64) -> Mesh {
+fn Core.extent(self) -> Vector { @surface.extent().max(@lid?.extent() else Vector.zero()) }
+
+// Past one edge of the lattice from the skin, all that matters is that a point is outside it.
+fn Core.height_at(self, point: Vector) -> F64 {
+  var distance = reach + spacing
+  if @surface.nearest_within(point, distance) is some(spot) {
+    distance = (spot.position - point).length()
+  }
+
+  if @lid_within(point, distance) is some(on_lid) { distance = (on_lid - point).length() }
+  distance - reach
+}
+
+fn Core.lid_within(self, point: Vector, limit: F64) -> Vector? {
+  (try @lid).nearest_within(point, limit)
+}
+
+// The lid gives a vertex its normal, but only the surface has colors and steps.
+fn colored(skin: Skin, core: Core, wall: F64) -> Mesh {
   var vertices = List<Vertex>(), steps = List<Size>()
-  for point in skin.points {
-    spot = surface.nearest(point.position)
-    normal = unit(point.position - spot.position)
-    vertices.push(Vertex { position: point.position * wall, normal, color: surface.color_at(spot) })
-    steps.push(surface.step_at(spot))
+  for crossing in skin.points {
+    point = crossing.position
+    spot = core.surface.nearest(point)
+    nearest = core.lid_within(point, (spot.position - point).length()) else spot.position
+    normal = (point - nearest).normalize() else panic("the skin is half a wall from the core")
+    vertices.push(Vertex { position: point * wall, normal, color: core.surface.color_at(spot) })
+    steps.push(core.surface.step_at(spot))
   }
 
   lean_outward(edit vertices, skin)
@@ -79,8 +117,6 @@ fn lean_outward(edit vertices: [Vertex], skin: Skin) {
     }
   }
 }
-
-fn unit(vector: Vector) -> Vector { vector.normalize() else panic("the skin is off the surface") }
 
 // Adds up the pyramids between each face and the origin.
 fn volume_of(mesh: Mesh) -> F64 {

@@ -10,6 +10,8 @@ import ./triangle { Triangle, Weights }
 
 internal type Surface {
   mesh: Mesh,  // It's as it was grown. The triangles are its faces, scaled and centered.
+  center: Vector,
+  scale: F64,
   triangles: List<Triangle>,
   tree: bvh.Tree,
 }
@@ -28,8 +30,11 @@ internal fn Surface.new(take mesh: Mesh, length: F64) -> Surface {
   })
 
   tree = bvh.new(triangles.map(t => space.Bounds.from_points([t.a, t.b, t.c])))
-  Surface { mesh, triangles, tree }
+  Surface { mesh, center, scale, triangles, tree }
 }
+
+// Moves a point of the shell as the mesh was moved.
+internal fn Surface.place(self, point: Vector) -> Vector { (point - @center) * @scale }
 
 // Returns how far it reaches from the origin along each axis.
 internal fn Surface.extent(self) -> Vector { @tree.bounds().size() / 2 }

@@ -1,7 +1,7 @@
 import vectors { vec3 }
 import extra/space
 import ../shells {
-  Color, Gland, Growth, Mesh, Opening, Pigment, Recipe, Rhythm, Ribs, Shell, Solid, Vector,
+  Color, Fill, Gland, Growth, Mesh, Opening, Pigment, Recipe, Rhythm, Ribs, Shell, Solid, Vector,
 }
 import ./helpers { rectangle }
 import ./model/closed { flaw_of, holds, volume_of }
@@ -32,6 +32,41 @@ test "the hollow tube has its size, its wall and its volume" {
   expect 1540.0 <= solid.volume <= 1950.0 and volume_of(solid.mesh).is_near(solid.volume, 1e-6)
 }
 
+test "the filled tube has a flat lid, which has the color of the nearest wall" {
+  set_time_limit(120s)
+  stripe = Pigment { color: Color.hex(0), glands: [Gland { place: 0.125, width: 0.25 }] }
+  recipe = Recipe { ..tube(), pigments: [stripe] }
+  solid = grown(recipe, 35).solid_at(35, size: 41.0, wall: 1.0, fill: :filled)
+  expect holds(solid.mesh, vec3(0.0, 0.0, 0.0)) and holds(solid.mesh, vec3(0.0, 0.0, 20.45))
+  expect not holds(solid.mesh, vec3(0.0, 0.0, 20.65)) and 4530.0 <= solid.volume <= 4720.0
+
+  lid = solid.mesh.vertices.filter(v => v.position.z > 0.0 and v.position.xy().length() < 4.5)
+  expect not lid.is_empty() and lid.all(v => 20.5 <= v.position.z <= 20.6 and v.normal.z > 0.99)
+  expect lid.all(v => v.position.y > -v.position.x.abs() - 0.3 or v.color == stripe.color)
+  expect lid.all(v => v.position.y < -v.position.x.abs() + 0.3 or v.color == recipe.color)
+}
+
+test "a coil that has closed on itself is a ring that's solid right through" {
+  set_time_limit(120s)
+  growth = Growth.coil(100, widening: 1.0, radius: 3.0)
+  shell = grown(Recipe { opening: Opening.ellipse(2.0, 2.0), growth }, 300)
+  solid = shell.solid_at(300, size: 25.0, wall: 1.0, fill: each(Fill.all))
+  expect holds(solid.mesh, vec3(9.0, 0.0, 0.0)) and holds(solid.mesh, vec3(-9.0, 0.0, 0.0))
+  expect not holds(solid.mesh, Vector.zero()) and 2170.0 <= solid.volume <= 2310.0
+}
+
+// Its box is from -4 to 4 in x and z, and from -9 to 1 in y. A turn passes x = 3 at each y of 0, -4
+// and -8.
+test "a filled coil leaves the space between its turns empty" {
+  set_time_limit(120s)
+  growth = Growth.coil(20, widening: 1.0, radius: 3.0, drop: 4.0)
+  shell = grown(Recipe { opening: Opening.ellipse(2.0, 2.0, 12), growth }, 40)
+  mesh = shell.solid_at(40, size: 10.5, wall: 0.5, fill: :filled).mesh
+  expect holds(mesh, vec3(3.0, 0.0, 0.0)) and holds(mesh, vec3(-3.0, each(2.0, -2.0), 0.0))
+  expect not holds(mesh, vec3(3.0, 2.0, 0.0)) and not holds(mesh, vec3(-3.0, 0.0, 0.0))
+  expect not holds(mesh, Vector.zero())
+}
+
 test "the hollow behind a neck is filled just if the wall seals the neck" {
   set_time_limit(120s)
   (height, is_sealed) = each((-0.95, true), (-0.5, false))
@@ -56,11 +91,12 @@ test "a solid has the colors and the steps of the surface, inside and out" {
 
 test "a solid is the same however far the shell has grown since" {
   var shell = grown(tube(), 6)
-  solid = shell.solid_at(6, size: 8.0, wall: 2.0)
+  fill = each(Fill.all)
+  solid = shell.solid_at(6, size: 8.0, wall: 2.0, fill: fill)
   expect shell.solid_at(each(7, -1, Int.max_value()), size: 8.0, wall: 2.0) fails :age_not_reached
   shell.grow_to(9)
-  expect shell.solid_at(6, size: 8.0, wall: 2.0) == solid
-  expect shell.solid_at(7, size: 8.0, wall: 2.0) != solid
+  expect shell.solid_at(6, size: 8.0, wall: 2.0, fill: fill) == solid
+  expect shell.solid_at(7, size: 8.0, wall: 2.0, fill: fill) != solid
 }
 
 test "a size or a wall that's out of range is refused" {
@@ -83,7 +119,7 @@ test "a size or a wall that's out of range is refused" {
 
 test "the thickest wall gives a solid, at the smallest size and the largest" {
   size = each(1.0, 30.0, 1000.0)
-  solid = grown(tube(), 35).solid_at(35, size, wall: size / 4.0)
+  solid = grown(tube(), 35).solid_at(35, size, wall: size / 4.0, fill: each(Fill.all))
   expect flaw_of(solid.mesh) is none and size <= box_of(solid).z <= 1.05 * size
 }
 
