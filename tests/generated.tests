@@ -3,13 +3,15 @@
 
 import vectors { vec2, vec3 }
 import ../shells {
-  AtLeastOne, Color, Finite, Gland, Growth, Mesh, Opening, Pigment, Point, Positive, Recipe, Rhythm,
-  Ribs, Shell, Spines, Spurts, StepsPerTurn, Vector, Waves, grow,
+  AtLeastOne, Color, Fill, Finite, Gland, Growth, Mesh, Opening, Pigment, Point, Positive, Recipe,
+  Rhythm, Ribs, Shell, Solid, Spines, Spurts, StepsPerTurn, Vector, Waves, grow,
 }
 import ./helpers { rectangle }
+import ./model/closed { flaw_of }
 import ./model/looks { looks_of }
 import ./model/triangles { area_vector, corners_of }
 import ./model/trimming { judge }
+import ./model/walls { Order, wall_fault_of }
 
 type Outline = oval | square | wedge | crescent
 type Notch = Int where 0 <= it <= 4
@@ -228,4 +230,28 @@ test "an opening of any proportions and size is refused or gives a sound mesh" (
   }
 
   expect is_sound(grow(recipe, 10) catch _ { return })
+}
+
+type Age = Int where 0 <= it <= 14
+
+// How many walls make up the size.
+type Walls = Int where 4 <= it <= 14
+
+fn solid_for(order: Order) -> Solid {
+  var shell = Shell(order.recipe)
+  shell.grow_to(order.age + 1)
+  shell.solid_at(order.age, order.size, order.wall, order.fill)
+}
+
+test "a small shell's solid is closed, and has the wall, colors and steps that it should" (
+  dials: Dials,
+  age: Age,
+  walls: Walls,
+  fill: Fill,
+) {
+  set_time_limit(120s)
+  order = Order { recipe: small_recipe(dials), age, size: 0.7 * F64(walls), wall: 0.7, fill }
+  solid = solid_for(order)
+  expect flaw_of(solid.mesh) is none
+  expect wall_fault_of(order, solid, 3) is none
 }

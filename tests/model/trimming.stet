@@ -3,7 +3,7 @@
 
 import math { pi }
 import shells { Count, Recipe, Vector, grow }
-import ./rims { rims_of, tip_of }
+import ./rims { Rim, rims_of, tip_of }
 import ./triangles {
   Triangle, area_vector, cone, corners_of, distance_to, half_angle_of, margin_at, untrimmed_band,
 }
@@ -14,29 +14,35 @@ pub data Verdict { kept: Int = 0, trimmed: Int = 0, intruding: Int = 0, missing:
 
 // The closed surface around what one step added, and the corners of a box that holds it. The walls
 // are that surface without its ends.
-data Slab { surface: List<Triangle>, walls: List<Triangle>, low: Vector, high: Vector }
+pub data Slab { surface: List<Triangle>, walls: List<Triangle>, low: Vector, high: Vector }
 
 // Judges the last step and every `stride`th one before it, each against all the older ones.
 pub fn judge(recipe: Recipe, age: Size, stride: Count = 1) -> Verdict {
   mesh = grow(recipe, age)
   rims = rims_of(recipe, age)
-
-  // The slabs are kept apart, since a band that's twisted against the pillar can fold inside out,
-  // and would cancel another in a single sum.
-  var older: List<Slab> = [slab_of(cone(recipe, tip_of(recipe), rims[0]), lid(recipe, rims[0]))]
+  slabs = slabs_of(recipe, rims)
   var verdict = Verdict {}
   for step in 1..=age {
-    (back, front) = (rims[step - 1], rims[step])
-    band = untrimmed_band(recipe, back, front)
     if (age - step) % stride == 0 {
       faces = mesh.faces.filter(face => face.step == step).map(face => corners_of(mesh, face))
-      verdict.add_step(faces, band, older, margin_at(front))
+      verdict.add_step(faces, slabs[step].walls, slabs[..step], margin_at(rims[step]))
     }
-
-    older.push(slab_of(band, lid(recipe, front) + cone(recipe, back[0], back)))
   }
 
   verdict
+}
+
+// Returns a slab for each step. They're kept apart, since a band that's twisted against the pillar
+// can fold inside out, and would cancel another in a single sum.
+pub fn slabs_of(recipe: Recipe, rims: [Rim]) -> List<Slab> {
+  var slabs: List<Slab> = [slab_of(cone(recipe, tip_of(recipe), rims[0]), lid(recipe, rims[0]))]
+  for step in 1..rims.size {
+    (back, front) = (rims[step - 1], rims[step])
+    band = untrimmed_band(recipe, back, front)
+    slabs.push(slab_of(band, lid(recipe, front) + cone(recipe, back[0], back)))
+  }
+
+  slabs
 }
 
 fn Verdict.add_step(edit self, faces: [Triangle], band: [Triangle], older: [Slab], margin: F64) {
@@ -110,7 +116,7 @@ fn Slab.is_coated(self, face: Triangle, point: Vector, margin: F64) -> Bool {
 }
 
 // A closed surface fills the whole view from inside it, and adds up to none of it from outside.
-fn Slab.holds(self, point: Vector) -> Bool {
+pub fn Slab.holds(self, point: Vector) -> Bool {
   if not @is_near(point, 0.0) { return false }
   var half_angle = 0.0
   for t in @surface { half_angle += half_angle_of(t, point) }
