@@ -3,12 +3,14 @@
 
 import vectors { vec2, vec3 }
 import ../shells {
-  AtLeastOne, Color, Fill, Finite, Gland, Growth, Mesh, Opening, Pigment, Point, Positive, Recipe,
-  Rhythm, Ribs, Shell, Solid, Spines, Spurts, StepsPerTurn, Vector, Waves, grow,
+  AtLeastOne, CannotGrow, Color, Fill, Finite, Gland, Growth, Mesh, Opening, Pigment, Point,
+  Positive, Recipe, Rhythm, Ribs, Shell, Solid, Spines, Spurts, StepsPerTurn, Vector, Waves, grow,
+  to_stl,
 }
 import ./helpers { rectangle }
 import ./model/closed { flaw_of }
 import ./model/looks { looks_of }
+import ./model/stl { read_stl }
 import ./model/triangles { area_vector, corners_of }
 import ./model/trimming { judge }
 import ./model/walls { Order, wall_fault_of }
@@ -254,4 +256,30 @@ test "a small shell's solid is closed, and has the wall, colors and steps that i
   solid = solid_for(order)
   expect flaw_of(solid.mesh) is none
   expect wall_fault_of(order, solid, 3) is none
+}
+
+// A printer reads the file, so that's what has to be closed.
+fn prints(recipe: Recipe, age: Age, fill: Fill) -> Bool {
+  solid = solid_for(Order { recipe, age, size: 1.0, wall: 0.125, fill }) catch CannotGrow(_) {
+    return true
+  }
+
+  is_sound(solid.mesh) and flaw_of(read_stl(to_stl(solid.mesh))) is none
+}
+
+test "a wild shell is refused or gives a solid that prints" (
+  dials: Dials,
+  growth: Growth?,
+  ribs: Ribs?,
+  spines: Spines?,
+  spurts: Spurts?,
+  age: Age,
+  fill: Fill,
+) {
+  set_time_limit(120s)
+  var recipe = Recipe { ..small_recipe(dials), spurts }
+  if growth is some(wild) { recipe.growth = wild }
+  if ribs is some(extra) { recipe.ribs.push(extra) }
+  if spines is some(extra) { recipe.spines.push(extra) }
+  expect prints(recipe, age, fill)
 }

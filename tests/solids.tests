@@ -3,6 +3,7 @@ import extra/space
 import ../shells {
   Color, Fill, Gland, Growth, Mesh, Opening, Pigment, Recipe, Rhythm, Ribs, Shell, Solid, Vector,
 }
+import ../specimens { Specimen }
 import ./helpers { rectangle }
 import ./model/closed { flaw_of, holds, volume_of }
 import ./model/triangles { corners_of }
@@ -97,6 +98,27 @@ test "a solid is the same however far the shell has grown since" {
   shell.grow_to(9)
   expect shell.solid_at(6, size: 8.0, wall: 2.0, fill: fill) == solid
   expect shell.solid_at(7, size: 8.0, wall: 2.0, fill: fill) != solid
+}
+
+test "a snail's solid at 300 is the same at 520, and making it leaves the snail as it was" {
+  set_time_limit(300s)
+  recipe = Specimen.snail.recipe()
+  var snail = grown(recipe, 520)
+  before = snail.mesh()
+  solid = snail.solid_at(300, size: 30.0, wall: 0.8)
+  expect solid == grown(recipe, 300).solid_at(300, size: 30.0, wall: 0.8)
+  expect solid.mesh.faces.all(face => face.step <= 300) and snail.mesh() == before
+
+  expect snail.solid_at(521, size: 30.0, wall: 0.8) fails :age_not_reached
+  snail.grow()
+  expect snail.mesh() == grown(recipe, 521).mesh()
+  expect snail.solid_at(521, size: 30.0, wall: 7.5) succeeds
+}
+
+test "age 0 gives a closed solid of just the tip" {
+  set_time_limit(120s)
+  solid = grown(Specimen.snail.recipe(), 20).solid_at(0, 30.0, 0.8, each(Fill.all))
+  expect flaw_of(solid.mesh) is none and solid.mesh.faces.all(face => face.step == 0)
 }
 
 test "a size or a wall that's out of range is refused" {
