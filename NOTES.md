@@ -4,6 +4,10 @@
 - How wide does a hollow's way out have to be? Here any gap that the wall leaves counts, however small,
   though resin may not drain through a pinhole. The alternative is to fill a hollow whose way out is
   under some width.
+- What should a shell give whose mesh is empty, or has a gap right across it? Growing leaves out each
+  face that's under a ten-billionth of the shell's size wide, and despite rule 5 that can be a whole
+  ring: for example, one of 10,000 points on a tube that's millions of times as long as it's wide.
+  Here its solid is refused with `not_one_piece`, to keep rule 8. The alternative is to refuse to grow it.
 
 ## Rules that must always hold
 1. Growing further never changes a vertex, a color or a face that's already there.

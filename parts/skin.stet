@@ -4,6 +4,7 @@
 // each tetrahedron that has such an edge. Neighboring tetrahedra meet along the same lines, so it's
 // closed, and each face stays in its own tetrahedron, so none cross.
 
+import graph { UnionFind }
 import ./field { Field }
 import ./lattice { Node, links, tetrahedra }
 import ./mesh { Corners }
@@ -44,6 +45,12 @@ internal fn Skin.new(extent: Vector, height_at: fn(Vector) -> F64) -> Skin {
   })
 
   skin
+}
+
+internal fn Skin.is_one_piece(self) -> Bool {
+  var joined = UnionFind(), pieces: Int = @points.size
+  for [a, b, c] in @triangles { pieces -= Int(joined.union(a, b)) + Int(joined.union(a, c)) }
+  pieces == 1
 }
 
 fn Skin.add_faces(edit self, field: Field, nodes: [Node; 4], height_at: fn(Vector) -> F64) {

@@ -26,6 +26,13 @@ test "a box's skin has about its volume, and none around its pocket" {
   expect flaw_of(skin.mesh()) is none and 63.0 < volume_of(skin.mesh()) <= 64.0
 }
 
+test "two balls have one skin just if they meet" {
+  (apart, meet) = each((0.4, true), (0.9, false))
+  center = vec3(apart, 0.0, 0.0)
+  skin = Skin(vec3(1.5, 0.6, 0.6), point => (point.abs() - center).length() - 0.55)
+  expect skin.is_one_piece() == meet
+}
+
 // Each corner of one cell is in the shape or not, and all but the first are next to the first.
 test "any choice of a cell's corners gets a closed skin that faces out" {
   chosen = each(0..128) * 2 + 1

@@ -18,7 +18,7 @@ pub data Solid { mesh: Mesh, volume: F64 }
 // A filled solid also holds all the space that the rim has swept, so its opening has a flat lid.
 pub type Fill = hollow | filled
 
-pub type CannotMakeSolid = bad_size | bad_wall | age_not_reached
+pub type CannotMakeSolid = bad_size | bad_wall | age_not_reached | not_one_piece
 
 CannotMakeSolid is Shown {
   fn text(self) -> Text {
@@ -26,6 +26,7 @@ CannotMakeSolid is Shown {
       :bad_size => "the size isn't from 1 to 1,000 mm"
       :bad_wall => "the wall isn't from a hundredth to a quarter of the size"
       :age_not_reached => "the shell hasn't been that age"
+      :not_one_piece => "the shell is so fine that its mesh is empty or in pieces"
     }
   }
 }
@@ -55,10 +56,15 @@ internal fn Solid.of(
   if not (1.0 <= size <= 1000.0) { fail :bad_size }
   if not (size * thinnest_wall <= wall <= size / 4.0) { fail :bad_wall }
 
+  // Growing leaves out any face that's too narrow to trim. In a very fine shell, that can be all
+  // the faces of a step.
+  if mesh.faces.is_empty() { fail :not_one_piece }
   surface = Surface(mesh, size / wall - 1.0)
   lid = if fill is :filled { lid_of(recipe, age, surface) } else { none }
   core = Core { surface, lid }
   skin = Skin(core.extent() + vec3(reach, reach, reach), point => core.height_at(point))
+  if not skin.is_one_piece() { fail :not_one_piece }
+
   printed = colored(skin, core, wall)
   Solid { mesh: printed, volume: volume_of(printed) }
 }

@@ -152,3 +152,23 @@ test "the thinnest wall gives a solid, even if rounding leaves it just short" {
     grown(Recipe { opening: Opening.ellipse(1.0, 1.0, 3), growth: Growth { advance: 1e3 } }, 1)
   expect size <= box_of(needle.solid_at(1, size, wall)).z <= size + 0.2 * wall
 }
+
+test "a tip that's too fine to have any faces is refused" {
+  ribs = Ribs { rhythm: Rhythm { period: 9 }, height: -0.999_999_999_999 }
+  shell = grown(Recipe { ..tube(), ribs: [ribs] }, 3)
+  expect shell.solid_at(0, 7.0, 1.0, each(Fill.all)) fails :not_one_piece
+  expect flaw_of(shell.solid_at(3, 7.0, 1.0).mesh) is none
+}
+
+test "a shell whose neck is too fine to have any faces is refused, unless the wall joins it up" {
+  set_time_limit(300s)
+  recipe = Recipe {
+    opening: Opening.ellipse(2.0, 2.0, 10_000),
+    growth: Growth { advance: 2e5 },
+    ribs: [Ribs { rhythm: Rhythm { period: 9, lasts: 2, start: 1 }, height: -0.95 }],
+  }
+
+  shell = grown(recipe, 3)
+  expect shell.solid_at(3, size: 7.0, wall: 1.0) fails :not_one_piece
+  expect flaw_of(shell.solid_at(3, size: 4.0, wall: 1.0).mesh) is none
+}
