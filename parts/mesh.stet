@@ -40,3 +40,7 @@ pub spec fn Mesh.begins(self, vertices: [Vertex], faces: [Face]) -> Bool {
     and identical(@vertices, vertices[..@vertices.size])
     and @faces == faces[..@faces.size]
 }
+
+pub spec fn Mesh.has_no_step_after(self, age: Int) -> Bool {
+  every face in @faces { face.step <= age }
+}

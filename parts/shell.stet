@@ -130,9 +130,33 @@ pub fn Shell.mesh_at(self, age: Size) -> Mesh? {
 // millimeters. Any numbers may be passed, since those that are out of range are refused.
 pub fn Shell.solid_at(self, age: Int, size: F64, wall: F64, fill: Fill = :hollow) -> Solid
     fails CannotMakeSolid {
+  spec is_reached = 0 <= age <= @age()
+  spec is_size_ok = 1.0 <= size <= 1000.0
+
+  claim (fails :age_not_reached) == not is_reached
+  claim (fails :bad_size) == (is_reached and not is_size_ok)
+
+  // A hundredth is always accepted, and a wall that's under it by more than rounding never is.
+  claim if fails :bad_wall { not (size / 100.0 <= wall <= size / 4.0) }
+  claim if succeeds { size * 0.009_999_999_999 <= wall <= size / 4.0 }
+
+  // Nothing that was laid later shows in it.
+  claim if succeeds {
+    every face in result.mesh.faces { face.step <= age }
+  }
+
   if not (0 <= age <= @age()) { fail :age_not_reached }
   mesh = @mesh_at(age) else panic("it has been that age")
   Solid.of(@lip.recipe, age, mesh, size, wall, fill)
+}
+
+// Two shells of one recipe give the same solid for an age, however far each has grown since.
+pub proof fn solids_agree(a: Shell, b: Shell, age: Size, size: F64, wall: F64, fill: Fill) {
+  require identical(a.recipe(), b.recipe()), age <= a.age(), age <= b.age()
+
+  claim if a.solid_at(age, size, wall, fill) returns first {
+    if b.solid_at(age, size, wall, fill) returns second { identical(first, second) }
+  }
 }
 
 fn lay_step(edit history: History, edit lip: Lip) fails CannotGrow {

@@ -53,6 +53,8 @@ internal fn Solid.of(
   wall: F64,
   fill: Fill,
 ) -> Solid fails CannotMakeSolid {
+  claim if succeeds and (old mesh).has_no_step_after(age) { result.mesh.has_no_step_after(age) }
+
   if not (1.0 <= size <= 1000.0) { fail :bad_size }
   if not (size * thinnest_wall <= wall <= size / 4.0) { fail :bad_wall }
 
@@ -93,6 +95,10 @@ fn Core.lid_within(self, point: Vector, limit: F64) -> Vector? {
 
 // The lid gives a vertex its normal, but only the surface has colors and steps.
 fn colored(skin: Skin, core: Core, wall: F64) -> Mesh {
+  claim every age: Int {
+    if core.surface.mesh.has_no_step_after(age) { result.has_no_step_after(age) }
+  }
+
   var vertices = List<Vertex>(), steps = List<Size>()
   for crossing in skin.points {
     point = crossing.position

@@ -9,7 +9,8 @@ import ./numbers { Vector }
 import ./triangle { Triangle, Weights }
 
 internal type Surface {
-  mesh: Mesh,  // It's as it was grown. The triangles are its faces, scaled and centered.
+  // It's as it was grown. The triangles are its faces, scaled and centered.
+  pub readonly mesh: Mesh,
   center: Vector,
   scale: F64,
   triangles: List<Triangle>,
@@ -21,6 +22,8 @@ internal data Spot { position: Vector, face: Size }
 
 // Centers the mesh's box on the origin, and makes its longest side that long.
 internal fn Surface.new(take mesh: Mesh, length: F64) -> Surface {
+  claim result.mesh.faces == (old mesh).faces
+
   box = space.Bounds.from_points(mesh.vertices.map(vertex => vertex.position))
   (center, scale) = (box.center(), length / box.size().max_abs_component())
   points = mesh.vertices.map(vertex => (vertex.position - center) * scale)
