@@ -1,0 +1,13 @@
+import ./lattice { links, tetrahedra }
+import ./skin { clearance, height_error }
+
+// The judge of walls only samples a solid. This is why the points between its samples are right
+// too.
+test "no point of a face can be under half a wall from the surface, or over a whole one" {
+  corners = tetrahedra[each(0..6)].map(corner => links[corner].position())
+  middle = (corners[0] + corners[1] + corners[2] + corners[3]) / 4
+  radius = (corners[each(0..4)] - middle).length()
+  error = height_error + clearance
+  expect ((reach - error).powi(2) - radius.powi(2)).sqrt() > 0.5
+  expect reach + error <= 0.6 and reach + error + radius <= 1.0
+}
