@@ -1,7 +1,8 @@
 # shells
 A Stet package that grows shells, horns and tusks. You draw an opening and say how it widens, turns
 and advances. The package adds ring after ring, with ribs, spines, growth spurts and pigment, trims
-whatever would lie inside an older turn, and returns a colored mesh for any age.
+whatever would lie inside an older turn, and returns a colored mesh for any age. It can also turn that
+into a solid for a 3D printer.
 
 ## Start here
 Add it to your program with `stet add DIR scope/shells`, where DIR is this folder.
@@ -45,6 +46,46 @@ mesh and a PNG picture of each one that you name, or of them all:
     stet build demo/main.stet -o tmp/demo
     cd tmp && ./demo murex ram
 
+## Printing a shell
+Grow a Shell, and ask it for a solid at any age that it has reached. The size and the wall are in
+millimeters.
+
+```stet
+import io
+import scope/shells { Shell }
+import scope/shells/specimens { Specimen }
+
+fn main() {
+  var snail = Shell(Specimen.snail.recipe())
+  snail.grow_to(520)
+
+  solid = snail.solid_at(520, size: 30.0, wall: 0.8, fill: :hollow)  // or :filled
+  io.save("snail.stl", shells.to_stl(solid.mesh))  // `to_ply` keeps the colors and steps too.
+
+  grams = solid.volume * 0.0104  // That's what a cubic millimeter of sterling silver weighs.
+  Console.print("It takes {grams.to_fixed(1)} g of silver.")
+}
+```
+
+`./demo --solid snail` makes that solid too, and saves snail-solid.stl and snail-solid.png.
+
+- **Size,** from 1 to 1,000. The shell's mesh is centered on the origin, and scaled so that its longest
+  side plus one wall is the size. The solid can be up to a fifth of a wall longer.
+- **Wall,** from a hundredth to a quarter of the size. The solid holds all that's within half a wall of
+  that surface, and reaches at most six tenths of a wall from it, or a whole wall in a crease or a
+  narrow gap. So a plain wall comes out about a tenth thicker than you asked for, and never thinner.
+- **Hollow** leaves empty each hollow that leads out, however narrow the way is, and fills the others.
+  **Filled** also holds all the space that the rim has swept, so the opening has a flat lid.
+- The mesh is closed and in one piece. A vertex has the color of the nearest point of the surface, and
+  a face has the step that laid the point nearest to one of its corners.
+
+You can pass a user's numbers straight in. Any that are out of range fail with `CannotMakeSolid`, which
+prints its reason. So does a shell that's so fine that its mesh is empty or in pieces (see NOTES.md).
+
+At 30 mm with a 0.8 mm wall, a specimen takes up to 2.5 s and has up to 610,000 faces. Both grow with
+the square of size over wall, so at the thinnest wall the snail takes 14 s and 750 MB, for 4.6 million
+faces. A very large `detail` is slow too: a filled tube with 10,000 points takes 30 s.
+
 ## A recipe
 | Part | What it sets |
 |-|-|
@@ -71,7 +112,7 @@ tip, and a shell's age is the number of its latest step.
 - `shell.vertices()` and `shell.faces()` copy nothing and only get longer, so a game need only upload
   their new ends.
 - `recipe.rim_at(step)` returns the whole opening at any step, untrimmed.
-- The shell is a single sheet, so draw both sides of its faces, and thicken it before printing.
+- The shell is a single sheet, so draw both sides of its faces. To print it, make a solid.
 - Where a turn meets an older one, its faces are cut to fit. They touch the older surface but aren't
   welded to it, and the pieces of a cut face can meet in T-junctions.
 
@@ -108,10 +149,18 @@ the ranges of settings are checked at run time, where they aren't proved.
   waves, then a step in which none of its glands is on a beat makes none of it, and with a `fade` of 0
   loses none. When a rhythm beats, where glands and waves put pigment, how fast a recipe's settings
   spread and fade it, and how it becomes color, are only tested.
+- Two shells of one recipe never give different solids for the same age and settings, however far each
+  has grown, and no face of a solid has a step after its age. `solid_at` can only read its shell.
+- A solid is refused for its age or its size just when that's out of range. A wall that's in range is
+  never the reason, and one that's out of range by more than rounding never gives a solid.
+
+That a solid is in one piece is checked on every call. That an ordinary shell passes that check, and
+all else about a solid's shape, is only tested.
 
 ## What's only tested
 The geometry and the colors are compared with slow, plain models in tests/model. They take an
-opening's points as given, and share no other geometry with the package.
+opening's points as given, and share no other geometry with the package, except that the judge of
+walls uses the same library to find nearest points.
 
 | What | How it's tested |
 |-|-|
@@ -122,6 +171,8 @@ opening's points as given, and share no other geometry with the package.
 | Glands, waves, spreading and fading give the colors that the recipe says | That tube against a model, on generated pigments. Glands on a tie are compared with whole numbers |
 | A drawing is refused just when it crosses or touches itself, has no area or is out of range | Against a model on a small grid, and by examples |
 | A recipe is either refused or gives finite positions and unit normals | Generated settings from the whole of each type's range, and openings of extreme sizes |
-| The PLY text | One example. No other program has read it |
+| A solid is closed and in one piece, and its faces point outward, have an area and don't cross | Every edge and face, on generated shells. Also as read back from STL, on wild shells, each adult specimen and two solids with the thinnest wall |
+| A solid's wall is within its limits, pockets and lids are right, and so are its volume, normals, colors and steps | Seven points in every third face of generated solids, and in every 101st of the large ones, and by examples. Between those points the limits of half a wall and a whole one rest on an argument in parts/solid.stet, whose arithmetic is tested. A crease or a narrow gap is where a ball two walls wide can't touch the surface |
+| The PLY text and the STL bytes | One example each. No other program has read them, and nothing has been printed |
 
-The demo's pictures have no test.
+The demo and its pictures have no test.
