@@ -67,7 +67,8 @@ fn main() {
 }
 ```
 
-`./demo --solid snail` makes that solid too, and saves snail-solid.stl and snail-solid.png.
+If your package.stet has limits, add `may edit snail.stl` to them. `./demo --solid snail` makes the same
+solid, and saves snail-solid.stl and snail-solid.png.
 
 - **Size,** from 1 to 1,000. The shell's mesh is centered on the origin, and scaled so that its longest
   side plus one wall is the size. The solid can be up to a fifth of a wall longer.

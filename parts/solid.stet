@@ -32,9 +32,10 @@ CannotMakeSolid is Shown {
 }
 
 // How far the skin's points are from the surface. It has to be over a half, since a flat face cuts
-// the corner between them. But a point of a tetrahedron is always near enough to its corners that,
-// if they're all d from the surface, it's at least √(d² - r²), where r is the radius of the ball
-// around the tetrahedron. Between this and `spacing`, that comes to just over a half.
+// the corner between them. If points in a ball of radius r are all at least d from the surface,
+// then any point between them is at least √(d² - r²) from it. For the ball around one of the
+// lattice's tetrahedra that comes to just over a half, so a larger `spacing` would make the wall
+// too thin.
 const reach = 0.55
 
 // It's a hundredth, less enough that rounding doesn't refuse a wall of 0.011 at a size of 1.1.
