@@ -3,9 +3,8 @@
 
 import vectors { vec2, vec3 }
 import ../shells {
-  AtLeastOne, CannotGrow, Color, Fill, Finite, Gland, Growth, Mesh, Opening, Pigment, Point,
-  Positive, Recipe, Rhythm, Ribs, Shell, Solid, Spines, Spurts, StepsPerTurn, Vector, Waves, grow,
-  to_stl,
+  AtLeastOne, Color, Fill, Finite, Gland, Growth, Mesh, Opening, Pigment, Point, Positive, Recipe,
+  Rhythm, Ribs, Shell, Solid, Spines, Spurts, StepsPerTurn, Vector, Waves, grow, to_stl,
 }
 import ./helpers { rectangle }
 import ./model/closed { flaw_of }
@@ -258,15 +257,6 @@ test "a small shell's solid is closed, and has the wall, colors and steps that i
   expect wall_fault_of(order, solid, 3) is none
 }
 
-// A printer reads the file, so that's what has to be closed.
-fn prints(recipe: Recipe, age: Age, fill: Fill) -> Bool {
-  solid = solid_for(Order { recipe, age, size: 1.0, wall: 0.125, fill }) catch CannotGrow(_) {
-    return true
-  }
-
-  is_sound(solid.mesh) and flaw_of(read_stl(to_stl(solid.mesh))) is none
-}
-
 test "a wild shell is refused or gives a solid that prints" (
   dials: Dials,
   growth: Growth?,
@@ -281,5 +271,12 @@ test "a wild shell is refused or gives a solid that prints" (
   if growth is some(wild) { recipe.growth = wild }
   if ribs is some(extra) { recipe.ribs.push(extra) }
   if spines is some(extra) { recipe.spines.push(extra) }
-  expect prints(recipe, age, fill)
+  var shell = Shell(recipe) catch _ { return }
+  shell.grow_to(age) catch _ { return }
+  solid: Solid? = shell.solid_at(age, 1.0, 0.125, fill) catch :not_one_piece { none }
+  expect (solid is none) == shell.faces().is_empty()
+
+  // A printer reads the file, so that's what has to be closed.
+  mesh = solid?.mesh else return
+  expect is_sound(mesh) and flaw_of(read_stl(to_stl(mesh))) is none
 }

@@ -1,7 +1,8 @@
 import vectors { vec3 }
 import extra/space
 import ../shells {
-  Color, Fill, Gland, Growth, Mesh, Opening, Pigment, Recipe, Rhythm, Ribs, Shell, Solid, Vector,
+  Color, Fill, Gland, Growth, Mesh, Opening, Pigment, Recipe, Rhythm, Ribs, Shell, Solid, Spurts,
+  Vector,
 }
 import ../specimens { Specimen }
 import ./helpers { rectangle }
@@ -155,7 +156,8 @@ test "the thinnest wall gives a solid, even if rounding leaves it just short" {
 
 test "a tip that's too fine to have any faces is refused" {
   ribs = Ribs { rhythm: Rhythm { period: 9 }, height: -0.999_999_999_999 }
-  shell = grown(Recipe { ..tube(), ribs: [ribs] }, 3)
+  spurts = Spurts { rhythm: Rhythm { period: 9 }, pace: 1.0, flare: -0.999_999_999_999_999_9 }
+  shell = grown(each(Recipe { ..tube(), ribs: [ribs] }, Recipe { ..tube(), spurts }), 3)
   expect shell.solid_at(0, 7.0, 1.0, each(Fill.all)) fails :not_one_piece
   expect flaw_of(shell.solid_at(3, 7.0, 1.0).mesh) is none
 }
