@@ -1,13 +1,10 @@
 # Notes
 
 ## Open questions
-- How wide does a hollow's way out have to be? Here any gap that the wall leaves counts, however small,
-  though resin may not drain through a pinhole. The alternative is to fill a hollow whose way out is
-  under some width.
-- What should a shell give whose mesh is empty, or has a gap right across it? Growing leaves out each
-  face that's under a ten-billionth of the shell's size wide, and despite rule 5 that can be a whole
-  ring: for example, one of 10,000 points on a tube that's millions of times as long as it's wide.
-  Here its solid is refused with `not_one_piece`, to keep rule 8. The alternative is to refuse to grow it.
+- Should a hole that would leave thin metal be refused, or have that metal cut away? Rule 9 doesn't let
+  it stay. Here a thin edge is rounded off, but a thin floor, skin or bridge gets the hole refused, even
+  though the ticket gives a round bottom to any hole that stops in the metal. Cutting it away would turn
+  a peg's hole into a through hole, or a hole by the lip into a notch that holds no cord.
 
 ## Rules that must always hold
 1. Growing further never changes a vertex, a color or a face that's already there.
@@ -22,6 +19,8 @@
 9. No part of a solid is thinner than the wall that I asked for.
 10. Making a solid never changes the shell, and the same recipe, age and settings always give the same
     solid, however far the shell has grown since.
+11. A cord of the width that I asked for fits all along the hole.
+12. A solid that I ask for without a hole is exactly as it was before there were holes.
 
 ## Other rules
 - Ages are whole steps. Part of a step would need vertices that later move.
@@ -52,11 +51,23 @@
 - A solid's surface is the mesh for its age, scaled so that the longest side of its box plus one wall
   is the size, and centered on the origin.
 - A solid holds every point within half a wall of that surface, and reaches at most six tenths of a
-  wall from it, or a whole wall in a crease or a narrow gap. A hollow with no way out is filled.
+  wall from it, or a whole wall in a crease or a narrow gap. A hollow with no way out is filled, and
+  any way out keeps it empty, however narrow.
+- Growing leaves out each face that's under a ten-billionth of the shell's size wide, which can be a
+  whole ring. A shell whose mesh is then empty or in pieces has its solid refused, with or without a hole.
 - A filled solid also holds the space that the rim has swept, and reaches as far beyond that.
 - A solid's faces point outward, have an area and don't cross, and each edge belongs to two that run
   along it in opposite directions. That holds for its STL file too.
 - A solid's vertex has the color of the nearest point of the surface, even on a filled one's lid. A
   face has the step that laid the point nearest to one of its corners.
 - At 30 mm with a 0.8 mm wall, each adult specimen's solid has under a million faces, and takes under
-  10 seconds.
+  10 seconds, with or without a hole.
+- A solid can have one hole, which is all that's within half its width of the line between its ends.
+  The solid holds none of it, and its side is at most a tenth of a wall farther out.
+- A hole's width is from one wall to a quarter of the size, and each coordinate of an end is from minus
+  the size to the size, limits included. Any other is refused with a reason, and so are equal ends.
+- A hole is drilled through the finished solid, so what was filled stays filled around it, and a hollow
+  stays empty. Its edges are rounded off, and more than a wall from it the solid is as it was.
+- The volume is that of the drilled solid. A hole's side has normals, colors and steps like the rest.
+- A hole is refused with a reason if it misses the solid, has no way out, leaves the solid in pieces or
+  leaves none of it, or would leave a part thinner than the wall.
