@@ -4,10 +4,9 @@
 // here are in walls, until the vertices are made.
 
 import vectors { vec3 }
-import ./lattice { spacing }
+import ./core { Core, reach }
 import ./lid { Lid }
 import ./mesh { Face, Mesh, Vertex }
-import ./numbers { Vector }
 import ./recipe { Recipe }
 import ./skin { Skin }
 import ./surface { Surface }
@@ -31,19 +30,8 @@ CannotMakeSolid is Shown {
   }
 }
 
-// How far the skin's points are from the surface. It has to be over a half, since a flat face cuts
-// the corner between them. If points in a ball of radius r are all at least d from the surface,
-// then any point between them is at least √(d² - r²) from it. For the ball around one of the
-// lattice's tetrahedra that comes to just over a half, so a larger `spacing` would make the wall
-// too thin.
-const reach = 0.55
-
 // It's a hundredth, less enough that rounding doesn't refuse a wall of 0.011 at a size of 1.1.
 const thinnest_wall = 0.009_999_999_999_999_99
-
-// What the wall is put around. A filled solid has a lid, which makes a sealed pocket of all the
-// space that the rim has swept.
-type Core { surface: Surface, lid: Lid? }
 
 // `mesh` is the one that the recipe has at that age.
 internal fn Solid.of(
@@ -75,23 +63,6 @@ internal fn Solid.of(
 fn lid_of(recipe: Recipe, age: Size, surface: Surface) -> Lid {
   rim = recipe.rim_at(age) catch _ { panic("a shell has grown this rim") }
   Lid(rim.map(point => surface.place(point)), recipe.frame_at(age).forward)
-}
-
-fn Core.extent(self) -> Vector { @surface.extent().max(@lid?.extent() else Vector.zero()) }
-
-// Past one edge of the lattice from the skin, all that matters is that a point is outside it.
-fn Core.height_at(self, point: Vector) -> F64 {
-  var distance = reach + spacing
-  if @surface.nearest_within(point, distance) is some(spot) {
-    distance = (spot.position - point).length()
-  }
-
-  if @lid_within(point, distance) is some(on_lid) { distance = (on_lid - point).length() }
-  distance - reach
-}
-
-fn Core.lid_within(self, point: Vector, limit: F64) -> Vector? {
-  (try @lid).nearest_within(point, limit)
 }
 
 // The lid gives a vertex its normal, but only the surface has colors and steps.
