@@ -11,10 +11,25 @@ const buried = -F32.infinity()
 
 internal type Field { pub readonly lattice: Lattice, heights: List<F32> }
 
-// Floods the space around a shape that's within `extent` of the origin. The flood goes from node to
-// node, and stops at each one that's in the shape, so it never gets into a sealed pocket.
+// The shape is within `extent` of the origin.
 internal fn Field.new(extent: Vector, height_at: fn(Vector) -> F64) -> Field {
-  lattice = Lattice(extent)
+  flood(Lattice(extent), node => height_at(node.position()))
+}
+
+// Returns the part of this shape that's also in another one. A pocket that was filled stays filled
+// where it's cut open.
+internal fn Field.intersection(self, other_height_at: fn(Vector) -> F64) -> Field {
+  flood(@lattice, node => {
+    height = @height_of(node)
+    if height >= 0.0 { return height }
+    other = other_height_at(node.position())
+    if other >= 0.0 or height == buried { other } else { height }
+  })
+}
+
+// Floods the space around a shape. The flood goes from node to node, and stops at each one that's
+// in the shape, so it never gets into a sealed pocket.
+fn flood(lattice: Lattice, height_of: fn(Node) -> F64) -> Field {
   var heights = List.filled(lattice.node_count(), buried), front = Deque<Node>()
   front.push_back(lattice.first_node())
   while front.pop_front() is some(node) {
@@ -22,7 +37,7 @@ internal fn Field.new(extent: Vector, height_at: fn(Vector) -> F64) -> Field {
       for next in [node.moved(link), node.moved(link, -1)] {
         number = lattice.number_of(next) else continue
         if heights[number] != buried { continue }
-        heights[number] = F32(height_at(next.position()))
+        heights[number] = F32(height_of(next))
         if heights[number] >= 0.0 { front.push_back(next) }
       }
     }

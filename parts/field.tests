@@ -25,3 +25,19 @@ test "the flood gets all the way around a shape that fills its extent" {
     expect field.holds(node) == (node.position().max_abs_component() <= 0.75)
   })
 }
+
+test "a filled pocket stays filled where it's cut open, and has heights there" {
+  ball = Field(vec3(2.0, 2.0, 2.0), point => drilled_ball(point, -1.0))
+  half = ball.intersection(point => point.y - 0.1)
+  half.lattice.each_node(node => {
+    expect half.holds(node) == (node.position().length() < 2.0 and node.y <= 0)
+  })
+
+  expect half.height_of(Node { x: 0, y: 0, z: 0 }).is_near(-0.1, 1e-6)
+}
+
+test "a cut that has no way out takes nothing" {
+  ball = Field(vec3(2.0, 2.0, 2.0), point => drilled_ball(point, -1.0))
+  cut = ball.intersection(point => 1.2 - point.length())
+  cut.lattice.each_node(node => { expect cut.holds(node) == ball.holds(node) })
+}

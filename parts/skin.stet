@@ -26,9 +26,8 @@ internal type Skin {
   numbers: Map<(Node, Node), Size> = Map(),  // Where each edge's point is.
 }
 
-// The shape is within `extent` of the origin, and its sealed pockets get no skin.
-internal fn Skin.new(extent: Vector, height_at: fn(Vector) -> F64) -> Skin {
-  field = Field(extent, height_at)
+// The field says which edges lead out of the shape, and `height_at` says where.
+internal fn Skin.new(field: Field, height_at: fn(Vector) -> F64) -> Skin {
   var skin = Skin {}
   field.lattice.each_node(first => {
     is_inside = field.holds(first)

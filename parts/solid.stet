@@ -5,6 +5,7 @@
 
 import vectors { vec3 }
 import ./core { Core, reach }
+import ./field { Field }
 import ./lid { Lid }
 import ./mesh { Face, Mesh, Vertex }
 import ./recipe { Recipe }
@@ -53,7 +54,8 @@ internal fn Solid.of(
   surface = Surface(mesh, size / wall - 1.0)
   lid = if fill is :filled { lid_of(recipe, age, surface) } else { none }
   core = Core { surface, lid }
-  skin = Skin(core.extent() + vec3(reach, reach, reach), point => core.height_at(point))
+  field = Field(core.extent() + vec3(reach, reach, reach), point => core.height_at(point))
+  skin = Skin(field, point => core.height_at(point))
   if not skin.is_one_piece() { fail :not_one_piece }
 
   printed = colored(skin, core, wall)
