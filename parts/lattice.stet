@@ -12,6 +12,15 @@ internal data Node { x: Int, y: Int, z: Int }
 
 internal fn Node.position(self) -> Vector { vec3(F64(@x), F64(@y), F64(@z)) * (spacing / 2.0) }
 
+// Returns the corner of a cube that's nearest to the point.
+internal fn Node.near(point: Vector) -> Node {
+  Node { x: 2 * cubes_to(point.x), y: 2 * cubes_to(point.y), z: 2 * cubes_to(point.z) }
+}
+
+fn cubes_to(coordinate: F64) -> Int {
+  (coordinate / spacing).round().to_int() else panic("a point is near the shape")
+}
+
 internal fn Node.moved(self, link: Node, times: Int = 1) -> Node {
   Node { x: @x + link.x * times, y: @y + link.y * times, z: @z + link.z * times }
 }

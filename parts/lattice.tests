@@ -27,3 +27,8 @@ test "a lattice numbers just the nodes that it visits, in order" {
     }
   }
 }
+
+test "the corner that's near a point is at most half a cube from it" {
+  point = vec3(each(-0.19, 0.18, 7.0), each(-5.0, 0.0), each(0.57, -0.56))
+  expect (Node.near(point).position() - point).max_abs_component() <= spacing / 2.0
+}
