@@ -3,6 +3,7 @@
 pub module
 
 import ./parts/growth
+import ./parts/hole
 import ./parts/mesh
 import ./parts/numbers
 import ./parts/opening
@@ -52,6 +53,7 @@ pub type CannotGrow = recipes.CannotGrow
 
 pub type Solid = solid.Solid
 pub type Fill = solid.Fill
+pub type Hole = hole.Hole
 pub type CannotMakeSolid = solid.CannotMakeSolid
 
 pub type Finite = numbers.Finite

@@ -47,6 +47,13 @@ internal fn Drill.new(hole: Hole, core: Core, field: Field, skin: Skin) -> Drill
   Drill { hole, core, blank, edge_centers: Cloud(centers) }
 }
 
+internal fn Drill.breaks_skin(self) -> Bool {
+  @blank.skin.points.any(point => @hole.gap_to(point) <= 0.0)
+}
+
+// It's only exact if the hole doesn't break the skin.
+internal fn Drill.starts_inside(self) -> Bool { @blank.field.holds(Node.near(@hole.from)) }
+
 // Returns the skin of the drilled solid.
 internal fn Drill.skin(self) -> Skin {
   field = @blank.field.intersection(point => {

@@ -7,6 +7,11 @@ import ./numbers { Vector }
 // A caller gives it in the solid's own millimeters and axes.
 pub data Hole { from: Vector, to: Vector, width: F64 }
 
+// Whether the ends differ, and each of their coordinates is from `-limit` to `limit`.
+internal fn Hole.has_ends_within(self, limit: F64) -> Bool {
+  @from != @to and [@from.x, @from.y, @from.z, @to.x, @to.y, @to.z].all(x => -limit <= x <= limit)
+}
+
 internal fn Hole.in_walls(self, wall: F64) -> Hole {
   Hole { from: @from / wall, to: @to / wall, width: @width / wall }
 }

@@ -4,6 +4,7 @@ part stages
 
 import ./band { Band }
 import ./history { History, are_below }
+import ./hole { Hole }
 import ./interior { Interior }
 import ./mesh { Face, Mesh, Vertex }
 import ./numbers { reach }
@@ -126,10 +127,16 @@ pub fn Shell.mesh_at(self, age: Size) -> Mesh? {
   @history.mesh_at(age)
 }
 
-// Returns a solid to print, of the shell as it was at that age. The size and the wall are in
-// millimeters. Any numbers may be passed, since those that are out of range are refused.
-pub fn Shell.solid_at(self, age: Int, size: F64, wall: F64, fill: Fill = :hollow) -> Solid
-    fails CannotMakeSolid {
+// Returns a solid to print, of the shell as it was at that age. The size, the wall and any hole
+// are in millimeters. Any numbers may be passed, since those that are out of range are refused.
+pub fn Shell.solid_at(
+  self,
+  age: Int,
+  size: F64,
+  wall: F64,
+  fill: Fill = :hollow,
+  hole: Hole? = none,
+) -> Solid fails CannotMakeSolid {
   spec is_reached = 0 <= age <= @age()
   spec is_size_ok = 1.0 <= size <= 1000.0
 
@@ -147,15 +154,23 @@ pub fn Shell.solid_at(self, age: Int, size: F64, wall: F64, fill: Fill = :hollow
 
   if not (0 <= age <= @age()) { fail :age_not_reached }
   mesh = @mesh_at(age) else panic("it has been that age")
-  Solid.of(@lip.recipe, age, mesh, size, wall, fill)
+  Solid.of(@lip.recipe, age, mesh, size, wall, fill, hole)
 }
 
 // Two shells of one recipe give the same solid for an age, however far each has grown since.
-pub proof fn solids_agree(a: Shell, b: Shell, age: Size, size: F64, wall: F64, fill: Fill) {
+pub proof fn solids_agree(
+  a: Shell,
+  b: Shell,
+  age: Size,
+  size: F64,
+  wall: F64,
+  fill: Fill,
+  hole: Hole?,
+) {
   require identical(a.recipe(), b.recipe()), age <= a.age(), age <= b.age()
 
-  claim if a.solid_at(age, size, wall, fill) returns first {
-    if b.solid_at(age, size, wall, fill) returns second { identical(first, second) }
+  claim if a.solid_at(age, size, wall, fill, hole) returns first {
+    if b.solid_at(age, size, wall, fill, hole) returns second { identical(first, second) }
   }
 }
 

@@ -5,7 +5,9 @@
 
 import vectors { vec3 }
 import ./core { Core, reach }
+import ./drill { Drill }
 import ./field { Field }
+import ./hole { Hole }
 import ./lid { Lid }
 import ./mesh { Face, Mesh, Vertex }
 import ./recipe { Recipe }
@@ -18,7 +20,16 @@ pub data Solid { mesh: Mesh, volume: F64 }
 // A filled solid also holds all the space that the rim has swept, so its opening has a flat lid.
 pub type Fill = hollow | filled
 
-pub type CannotMakeSolid = bad_size | bad_wall | age_not_reached | not_one_piece
+pub type CannotMakeSolid =
+  | bad_size
+  | bad_wall
+  | age_not_reached
+  | not_one_piece
+  | bad_hole_width
+  | bad_hole_ends
+  | hole_misses
+  | hole_is_sealed
+  | hole_cuts_apart
 
 CannotMakeSolid is Shown {
   fn text(self) -> Text {
@@ -27,6 +38,11 @@ CannotMakeSolid is Shown {
       :bad_wall => "the wall isn't from a hundredth to a quarter of the size"
       :age_not_reached => "the shell hasn't been that age"
       :not_one_piece => "the shell is so fine that its mesh is empty or in pieces"
+      :bad_hole_width => "the hole's width isn't from one wall to a quarter of the size"
+      :bad_hole_ends => "the hole's ends must differ, and have no coordinate beyond the size"
+      :hole_misses => "the hole misses the solid"
+      :hole_is_sealed => "the hole is sealed inside the solid, with no way out"
+      :hole_cuts_apart => "the hole would cut the solid in pieces, or leave none of it"
     }
   }
 }
@@ -42,11 +58,16 @@ internal fn Solid.of(
   size: F64,
   wall: F64,
   fill: Fill,
+  hole: Hole?,
 ) -> Solid fails CannotMakeSolid {
   claim if succeeds and (old mesh).has_no_step_after(age) { result.mesh.has_no_step_after(age) }
 
   if not (1.0 <= size <= 1000.0) { fail :bad_size }
   if not (size * thinnest_wall <= wall <= size / 4.0) { fail :bad_wall }
+  if hole is some(asked) {
+    if not (wall <= asked.width <= size / 4.0) { fail :bad_hole_width }
+    if not asked.has_ends_within(size) { fail :bad_hole_ends }
+  }
 
   // Growing leaves out any face that's too narrow to trim. In a very fine shell, that can be all
   // the faces of a step.
@@ -58,8 +79,23 @@ internal fn Solid.of(
   skin = Skin(field, point => core.height_at(point))
   if not skin.is_one_piece() { fail :not_one_piece }
 
-  printed = colored(skin, core, wall)
+  printed = match hole {
+    some(asked) => drilled(Drill(asked.in_walls(wall), core, field, skin), core, wall)
+    none => colored(skin, core, none, wall)
+  }
+
   Solid { mesh: printed, volume: volume_of(printed) }
+}
+
+fn drilled(drill: Drill, core: Core, wall: F64) -> Mesh fails CannotMakeSolid {
+  if not drill.breaks_skin() {
+    if drill.starts_inside() { fail :hole_is_sealed }
+    fail :hole_misses
+  }
+
+  skin = drill.skin()
+  if not skin.is_one_piece() { fail :hole_cuts_apart }
+  colored(skin, core, drill, wall)
 }
 
 fn lid_of(recipe: Recipe, age: Size, surface: Surface) -> Lid {
@@ -67,8 +103,8 @@ fn lid_of(recipe: Recipe, age: Size, surface: Surface) -> Lid {
   Lid(rim.map(point => surface.place(point)), recipe.frame_at(age).forward)
 }
 
-// The lid gives a vertex its normal, but only the surface has colors and steps.
-fn colored(skin: Skin, core: Core, wall: F64) -> Mesh {
+// The lid or the drill may give a vertex its normal, but only the surface has colors and steps.
+fn colored(skin: Skin, core: Core, drill: read Drill?, wall: F64) -> Mesh {
   claim every age: Int {
     if core.surface.mesh.has_no_step_after(age) { result.has_no_step_after(age) }
   }
@@ -77,7 +113,8 @@ fn colored(skin: Skin, core: Core, wall: F64) -> Mesh {
   for crossing in skin.points {
     point = crossing.position
     spot = core.surface.nearest(point)
-    nearest = core.lid_within(point, (spot.position - point).length()) else spot.position
+    on_core = core.lid_within(point, (spot.position - point).length()) else spot.position
+    nearest = drill?.center_for(point) else on_core
     normal = (point - nearest).normalize() else panic("the skin is half a wall from the core")
     vertices.push(Vertex { position: point * wall, normal, color: core.surface.color_at(spot) })
     steps.push(core.surface.step_at(spot))

@@ -5,20 +5,9 @@ import ../shells {
   Vector,
 }
 import ../specimens { Specimen }
-import ./helpers { rectangle }
+import ./helpers { grown, tube }
 import ./model/closed { flaw_of, holds, volume_of }
 import ./model/triangles { corners_of }
-
-// At age 35, size 41 and wall 1, its scale is 1, and it runs from z = -20 to z = 20.
-fn tube() -> Recipe {
-  Recipe { opening: Opening.polygon(rectangle(10.0, 10.0)), growth: Growth { advance: 1.0 } }
-}
-
-fn grown(recipe: Recipe, age: Size) -> Shell {
-  var shell = Shell(recipe)
-  shell.grow_to(age)
-  shell
-}
 
 fn box_of(solid: Solid) -> Vector {
   space.Bounds.from_points(solid.mesh.vertices.map(vertex => vertex.position)).size()

@@ -1,0 +1,142 @@
+import vectors { vec3 }
+import ../shells { Color, Fill, Gland, Growth, Hole, Opening, Pigment, Recipe, Rhythm, Ribs, Solid }
+import ./helpers { grown, tube }
+import ./model/closed { flaw_of, holds }
+import ./model/triangles { corners_of }
+
+type Place = (F64, F64, F64)
+
+fn hole(width: F64, from: Place, to: Place) -> Hole {
+  Hole { from: vec3(from.0, from.1, from.2), to: vec3(to.0, to.1, to.2), width }
+}
+
+const cross_hole = hole(3.0, (-10.0, 0.0, 10.0), (10.0, 0.0, 10.0))
+
+fn solid_of(recipe: Recipe, fill: Fill, drilled: Hole?) -> Solid {
+  grown(recipe, 35).solid_at(35, size: 41.0, wall: 1.0, fill: fill, hole: drilled)
+}
+
+// Returns those of the places that the solid holds.
+fn held(solid: Solid, places: [Place]) -> List<Place> {
+  places.filter(((x, y, z)) => holds(solid.mesh, vec3(x, y, z)))
+}
+
+test "the cross hole goes through both walls of the hollow tube" {
+  set_time_limit(120s)
+  solid = solid_of(tube(), :hollow, cross_hole)
+  expect held(solid, [(5.0, 1.7, 10.0), (-5.0, 0.0, 8.3)]).size == 2
+  expect held(solid, [(5.0, 0.0, 10.0), (-5.0, 0.0, 10.0), (5.0, 1.45, 10.0), (0.0, 2.0, 10.0)])
+    == []
+  expect 14.0 <= solid_of(tube(), :hollow, none).volume - solid.volume <= 23.0
+}
+
+test "a hole from the hollow tube's middle goes through one wall" {
+  set_time_limit(120s)
+  solid = solid_of(tube(), :hollow, Hole { ..cross_hole, from: vec3(0.0, 0.0, 10.0) })
+  expect held(solid, [(-5.0, 0.0, 10.0), (5.0, 0.0, 10.0)]) == [(-5.0, 0.0, 10.0)]
+}
+
+test "the filled tube stays filled around the cross hole, whose side has colors and steps" {
+  set_time_limit(120s)
+  black = Pigment {
+    color: Color.hex(0),
+    glands: [Gland { rhythm: Rhythm { period: 1, start: 18 } }],
+  }
+
+  recipe = Recipe { ..tube(), color: Color.hex(0xffffff), pigments: [black] }
+  solid = solid_of(recipe, :filled, cross_hole)
+  expect held(solid, [(0.0, 1.7, 10.0), (0.0, 0.0, 0.0)]).size == 2
+  expect held(solid, [(0.0, 0.0, 10.0), (0.0, 1.45, 10.0)]) == []
+  expect 77.0 <= solid_of(recipe, :filled, none).volume - solid.volume <= 93.0
+
+  side = solid.mesh.faces.filter(face => {
+    corners_of(solid.mesh, face)
+      .any(at => at.x.abs() <= 4.0 and at.y.abs() < 3.0 and 7.0 < at.z < 13.0)
+  })
+
+  expect not side.is_empty() and side.all(face => 22 <= face.step <= 29)
+  for vertex in side.flat_map(face => face.corners.map(corner => solid.mesh.vertices[corner])) {
+    inward = vec3(vertex.position.x, 0.0, 10.0) - vertex.position
+    expect vertex.color == black.color and 1.5 <= inward.length() <= 1.6
+    expect vertex.normal.dot(inward) >= inward.length() * 30.0.to_radians().cos()
+  }
+}
+
+test "a peg's hole has a round bottom" {
+  set_time_limit(120s)
+  solid = solid_of(tube(), :filled, hole(2.0, (0.0, 0.0, 25.0), (0.0, 0.0, 12.0)))
+  expect held(solid, [(0.0, 0.0, 10.8), (1.2, 0.0, 15.0), (0.8, 0.0, 11.2)]).size == 3
+  expect held(solid, [(0.0, 0.0, 20.0), (0.0, 0.0, 11.05)]) == []
+}
+
+// At age 35, the wall seals its neck, which is at about z = 0.
+fn necked_tube() -> Recipe {
+  ribs = Ribs { rhythm: Rhythm { period: 100, lasts: 9, start: 11 }, height: -0.95 }
+  Recipe { ..tube(), ribs: [ribs] }
+}
+
+test "a filled pocket stays filled around a hole" {
+  set_time_limit(120s)
+  solid = solid_of(necked_tube(), :hollow, hole(2.0, (-10.0, 0.0, -10.0), (10.0, 0.0, -10.0)))
+  expect held(solid, [(0.0, 2.0, -10.0), (0.0, 0.0, -13.0)]).size == 2
+  expect held(solid, [(0.0, 0.0, -10.0)]) == []
+}
+
+test "the narrowest hole and the widest go through a block, from the farthest ends" {
+  set_time_limit(300s)
+  width = each(1.0, 10.25)
+  across = hole(width, (-41.0, 0.0, 10.0), (41.0, 0.0, 10.0))
+  solid = grown(tube(), 5).solid_at(5, size: 41.0, wall: 1.0, fill: :filled, hole: across)
+  inside = (0.0, width / 2.0, 10.0)
+  beside = (0.0, width / 2.0 + 0.1, 10.0)
+  expect held(solid, [inside, beside]) == [beside]
+}
+
+test "a hole's numbers are refused if they're out of range" {
+  block = grown(tube(), 5)
+  (nan, infinity) = (0.0 / 0.0, F64.infinity())
+  for width in [0.99, 10.26, nan, infinity, 0.0, -3.0] {
+    across = hole(width, (-41.0, 0.0, 10.0), (41.0, 0.0, 10.0))
+    expect block.solid_at(5, 41.0, 1.0, :filled, across) fails :bad_hole_width
+  }
+
+  for (one, other) in [
+    ((20.0, 0.0, 10.0), (20.0, 0.0, 10.0)),
+    ((20.0, 0.0, 10.0), (20.0, -0.0, 10.0)),
+    ((0.0, 0.0, 10.0), (41.1, 0.0, 10.0)),
+    ((0.0, 0.0, 10.0), (nan, 0.0, 10.0)),
+    ((0.0, 0.0, 10.0), (0.0, -41.1, 10.0)),
+    ((0.0, 0.0, 10.0), (0.0, 0.0, infinity)),
+  ] {
+    expect block.solid_at(5, 41.0, 1.0, :filled, hole(3.0, one, other)) fails :bad_hole_ends
+    expect block.solid_at(5, 41.0, 1.0, :filled, hole(3.0, other, one)) fails :bad_hole_ends
+  }
+}
+
+test "a hole that misses is refused, whether it's in the hollow or outside" {
+  set_time_limit(120s)
+  astray = each(
+    hole(3.0, (0.0, 0.0, 0.0), (0.0, 0.0, 30.0)),
+    hole(3.0, (20.0, 0.0, 0.0), (20.0, 0.0, 10.0)),
+  )
+
+  expect solid_of(tube(), :hollow, astray) fails :hole_misses
+}
+
+test "a hole with no way out is refused" {
+  set_time_limit(120s)
+  buried = hole(2.0, (0.0, 0.0, -12.0), (0.0, 1.0, -10.0))
+  expect solid_of(necked_tube(), :hollow, buried) fails :hole_is_sealed
+}
+
+test "a hole that cuts a needle in two, or swallows it, is refused" {
+  needle =
+    grown(Recipe { opening: Opening.ellipse(1.0, 1.0, 3), growth: Growth { advance: 1e3 } }, 1)
+  cut = each(
+    hole(2.0, (-5.0, 0.0, 0.0), (5.0, 0.0, 0.0)),
+    hole(2.0, (0.0, 0.0, -6.0), (0.0, 0.0, 6.0)),
+  )
+  expect needle.solid_at(1, 10.0, 1.0, hole: cut) fails :hole_cuts_apart
+  shorter = needle.solid_at(1, 10.0, 1.0, hole: hole(2.0, (0.0, 0.0, 2.0), (0.0, 0.0, 6.0)))
+  expect flaw_of(shorter.mesh) is none and not holds(shorter.mesh, vec3(0.0, 0.0, 1.0))
+}
