@@ -23,6 +23,10 @@ const keep_out = margin + reach
 // centered on the core all do.
 const room = reach - height_error - clearance
 
+// More than a wall from the hole, the old skin stays. It may stand this far off the balls that are
+// left.
+const overhang = 0.03
+
 // A ball that's wedged between the skin and the hole gets this many pushes from each to find room.
 const pushes = 32
 
@@ -38,7 +42,7 @@ type Cloud { points: List<Vector>, tree: bvh.Tree }
 internal fn Drill.new(hole: Hole, core: Core, field: Field, skin: Skin) -> Drill {
   blank = Blank { field, skin: Cloud(skin.points.map(point => point.position)) }
 
-  // These start under each point of the skin whose ball might reach to within a wall of the hole.
+  // These start under each point of the skin whose ball might reach a point that the hole changes.
   centers = blank.skin.points.filter_map(point => {
     if not (-reach < hole.gap_to(point) < 1.0 + 2.0 * reach) { return none }
     blank.settle(try core.nearest(point), hole)
@@ -47,12 +51,13 @@ internal fn Drill.new(hole: Hole, core: Core, field: Field, skin: Skin) -> Drill
   Drill { hole, core, blank, edge_centers: Cloud(centers) }
 }
 
-internal fn Drill.breaks_skin(self) -> Bool {
-  @blank.skin.points.any(point => @hole.gap_to(point) <= 0.0)
+// Whether an edge is so sharp that it can't be rounded off within a wall of the hole.
+internal fn Drill.leaves_feather_edge(self) -> Bool {
+  @blank.skin.points.any(point => {
+    1.0 < @hole.gap_to(point) < keep_out + horizon
+      and height_over(@nearest_center(point), point) > overhang
+  })
 }
-
-// It's only exact if the hole doesn't break the skin.
-internal fn Drill.starts_inside(self) -> Bool { @blank.field.holds(Node.near(@hole.from)) }
 
 // Returns the skin of the drilled solid.
 internal fn Drill.skin(self) -> Skin {
@@ -65,8 +70,11 @@ internal fn Drill.skin(self) -> Skin {
 
 // Returns the center of the ball that a point of the drilled skin is on.
 internal fn Drill.center_for(self, point: Vector) -> Vector? {
+  if @may_change(point) { @nearest_center(point) } else { @core.nearest(point) }
+}
+
+fn Drill.nearest_center(self, point: Vector) -> Vector? {
   on_core = @core.nearest(point)
-  if not @may_change(point) { return on_core }
 
   // The first two keep the old surface and the hole's side smooth, and the last makes the edge.
   var nearest: Vector? = none

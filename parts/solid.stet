@@ -4,10 +4,12 @@
 // here are in walls, until the vertices are made.
 
 import vectors { vec3 }
+import ./bridge
 import ./core { Core, reach }
 import ./drill { Drill }
 import ./field { Field }
 import ./hole { Hole }
+import ./lattice { Node }
 import ./lid { Lid }
 import ./mesh { Face, Mesh, Vertex }
 import ./recipe { Recipe }
@@ -29,6 +31,7 @@ pub type CannotMakeSolid =
   | bad_hole_ends
   | hole_misses
   | hole_is_sealed
+  | hole_leaves_thin_part
   | hole_cuts_apart
 
 CannotMakeSolid is Shown {
@@ -42,6 +45,7 @@ CannotMakeSolid is Shown {
       :bad_hole_ends => "the hole's ends must differ, and have no coordinate beyond the size"
       :hole_misses => "the hole misses the solid"
       :hole_is_sealed => "the hole is sealed inside the solid, with no way out"
+      :hole_leaves_thin_part => "the hole would leave a part that's thinner than the wall"
       :hole_cuts_apart => "the hole would cut the solid in pieces, or leave none of it"
     }
   }
@@ -80,22 +84,30 @@ internal fn Solid.of(
   if not skin.is_one_piece() { fail :not_one_piece }
 
   printed = match hole {
-    some(asked) => drilled(Drill(asked.in_walls(wall), core, field, skin), core, wall)
+    some(asked) => drilled(asked.in_walls(wall), core, field, skin, wall)
     none => colored(skin, core, none, wall)
   }
 
   Solid { mesh: printed, volume: volume_of(printed) }
 }
 
-fn drilled(drill: Drill, core: Core, wall: F64) -> Mesh fails CannotMakeSolid {
-  if not drill.breaks_skin() {
-    if drill.starts_inside() { fail :hole_is_sealed }
+// The field and the skin are those of the undrilled solid.
+fn drilled(hole: Hole, core: Core, field: Field, skin: Skin, wall: F64) -> Mesh
+    fails CannotMakeSolid {
+  if skin.points.all(point => hole.gap_to(point.position) > 0.0) {
+    // The whole hole is on one side of the skin.
+    if field.holds(Node.near(hole.from)) { fail :hole_is_sealed }
     fail :hole_misses
   }
 
-  skin = drill.skin()
-  if not skin.is_one_piece() { fail :hole_cuts_apart }
-  colored(skin, core, drill, wall)
+  drill = Drill(hole, core, field, skin)
+  if bridge.is_left_by(hole, core, skin) or drill.leaves_feather_edge() {
+    fail :hole_leaves_thin_part
+  }
+
+  drilled_skin = drill.skin()
+  if not drilled_skin.is_one_piece() { fail :hole_cuts_apart }
+  colored(drilled_skin, core, drill, wall)
 }
 
 fn lid_of(recipe: Recipe, age: Size, surface: Surface) -> Lid {

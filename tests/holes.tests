@@ -140,3 +140,50 @@ test "a hole that cuts a needle in two, or swallows it, is refused" {
   shorter = needle.solid_at(1, 10.0, 1.0, hole: hole(2.0, (0.0, 0.0, 2.0), (0.0, 0.0, 6.0)))
   expect flaw_of(shorter.mesh) is none and not holds(shorter.mesh, vec3(0.0, 0.0, 1.0))
 }
+
+// A small copy of the tube, whose lip is at z = 8. Its walls are still at ±5.
+fn short_tube(fill: Fill, drilled: Hole) -> Solid {
+  grown(tube(), 11).solid_at(11, size: 17.0, wall: 1.0, fill: fill, hole: drilled)
+}
+
+// Each of these has `metal` between the hole and the outside, where the solid reaches 0.55 past the
+// shell.
+type Thinness = bridge_at_the_lip | floor_of_a_peg | skin_along_the_side | floor_of_a_dent
+
+fn Thinness.leaving(self, metal: F64, width: F64) -> Solid {
+  inset = metal + width / 2.0 - 0.55
+  match self {
+    :bridge_at_the_lip =>
+      short_tube(:hollow, hole(width, (0.0, 0.1, 8.0 - inset), (9.0, 0.1, 8.0 - inset)))
+    :floor_of_a_peg => short_tube(:filled, hole(width, (-9.0, 0.1, 3.0), (5.0 - inset, 0.1, 3.0)))
+    :skin_along_the_side =>
+      short_tube(:filled, hole(width, (-9.0, 5.0 - inset, 3.0), (9.0, 5.0 - inset, 3.0)))
+    :floor_of_a_dent => short_tube(:hollow, hole(width, (-9.0, 0.1, 3.0), (5.0 - inset, 0.1, 3.0)))
+  }
+}
+
+test "a hole that would leave a thin bridge, floor or skin is refused" {
+  set_time_limit(300s)
+  expect each(Thinness.all)
+    .leaving(each(0.05, 0.5, 0.99), each(1.0, 4.0)) fails :hole_leaves_thin_part
+}
+
+test "a hole that leaves 1.2 walls of metal is made" {
+  set_time_limit(300s)
+  expect each(Thinness.all).leaving(1.2, each(1.0, 4.0)) succeeds
+}
+
+test "a hole that's over the lip makes a notch" {
+  solid = Thinness.bridge_at_the_lip.leaving(-1.0, 2.0)
+  expect flaw_of(solid.mesh) is none
+  expect held(solid, [(5.0, 0.1, 8.0), (5.0, 0.1, 7.4), (5.0, 1.7, 8.0)]).size == 2
+}
+
+test "a slanted hole is made, unless it's so near to flat that it leaves a feather edge" {
+  set_time_limit(300s)
+  (degrees, is_made) = each((45.0, true), (65.0, true), (80.0, false))
+  (x, y) = (8.0 * degrees.to_radians().cos(), 8.0 * degrees.to_radians().sin())
+  slanted = hole(1.0, (5.0 - x, 0.0, 8.0 - y), (5.0 + x, 0.0, 8.0 + y))
+  solid: Solid? = solid_of(tube(), :hollow, slanted) catch :hole_leaves_thin_part { none }
+  expect (solid is not none) == is_made
+}
