@@ -19,8 +19,12 @@ internal fn Hole.in_walls(self, wall: F64) -> Hole {
 // It's negative in the hole.
 internal fn Hole.gap_to(self, point: Vector) -> F64 { @offset_of(point).length() - @width / 2.0 }
 
-// Returns the direction that leads straight away from the hole's line, or none on that line.
-internal fn Hole.away_at(self, point: Vector) -> Vector? { @offset_of(point).normalize() }
+// Returns the direction that leads straight away from the hole's line, or none if the point is so
+// near that line that rounding would choose the direction.
+internal fn Hole.away_at(self, point: Vector) -> Vector? {
+  offset = @offset_of(point)
+  if offset.length() < 1e-6 * @width { none } else { offset.normalize() }
+}
 
 // Moves a point straight away from the hole, if it's nearer than `gap`.
 internal fn Hole.push_out(self, point: Vector, gap: F64) -> Vector? {

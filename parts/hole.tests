@@ -20,3 +20,10 @@ test "a hole whose ends hardly differ is a ball" {
   expect ball.gap_to(vec3(each(3.0, -3.0, 0.0), 0.0, 0.0) + vec3(0.0, 4.0, 0.0)) >= 3.0
   expect ball.gap_to(vec3(3.0, 4.0, 0.0)) == 4.0
 }
+
+// Rounding leaves such a point just off the line, in any direction, even along it.
+test "a point on a slanted line isn't pushed to somewhere that's still too near" {
+  slanted = Hole { from: vec3(6.1, 7.3, 9.9), to: vec3(2.4, 6.3, 5.1), width: 1.0 }
+  pushed = slanted.push_out(slanted.from.mix(slanted.to, F64(each(0..=20)) / 20.0), 0.6)
+  expect pushed is none
+}
