@@ -37,7 +37,9 @@ internal fn is_left_by(hole: Hole, core: Core, skin: Skin) -> Bool {
   })
 }
 
-fn is_between(hole: Hole, a: Sample, b: Sample, c: Sample, splits_left: Int) -> Bool {
+fn is_between(hole: Hole, a: Sample, b: Sample, c: Sample, splits_left: Size) -> Bool {
+  claim terminates
+
   miss = (a.normal - a.away).length()
   if miss <= slack and 0.0 < hole.gap_to(a.position) < least_gap { return true }
   if splits_left == 0 or miss > slack + a.turn_to(b) + a.turn_to(c) { return false }

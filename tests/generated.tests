@@ -3,11 +3,12 @@
 
 import vectors { vec2, vec3 }
 import ../shells {
-  AtLeastOne, Color, Fill, Finite, Gland, Growth, Mesh, Opening, Pigment, Point, Positive, Recipe,
-  Rhythm, Ribs, Shell, Solid, Spines, Spurts, StepsPerTurn, Vector, Waves, grow, to_stl,
+  AtLeastOne, Color, Fill, Finite, Gland, Growth, Hole, Mesh, Opening, Pigment, Point, Positive,
+  Recipe, Rhythm, Ribs, Shell, Solid, Spines, Spurts, StepsPerTurn, Vector, Waves, grow, to_stl,
 }
 import ./helpers { rectangle }
 import ./model/closed { flaw_of }
+import ./model/holes { hole_fault_of }
 import ./model/looks { looks_of }
 import ./model/stl { read_stl }
 import ./model/triangles { area_vector, corners_of }
@@ -241,7 +242,7 @@ type Walls = Int where 4 <= it <= 14
 fn solid_for(order: Order) -> Solid {
   var shell = Shell(order.recipe)
   shell.grow_to(order.age + 1)
-  shell.solid_at(order.age, order.size, order.wall, order.fill)
+  shell.solid_at(order.age, order.size, order.wall, order.fill, order.hole)
 }
 
 test "a small shell's solid is closed, and has the wall, colors and steps that it should" (
@@ -254,6 +255,42 @@ test "a small shell's solid is closed, and has the wall, colors and steps that i
   order = Order { recipe: small_recipe(dials), age, size: 0.7 * F64(walls), wall: 0.7, fill }
   solid = solid_for(order)
   expect flaw_of(solid.mesh) is none
+  expect wall_fault_of(order, solid, 3) is none
+}
+
+// A hole passes through one of the solid's vertices, along that vertex's normal or an axis or a
+// diagonal. Its width and how far it goes each way are in walls.
+data Aim { vertex: u16, x: Notch, y: Notch, z: Notch, width: Notch, behind: Notch, ahead: Notch }
+
+fn Aim.hole_in(self, solid: Solid, size: F64, wall: F64) -> Hole {
+  target = solid.mesh.vertices[(Int(@vertex) * 7919) % solid.mesh.vertices.size]
+  slant =
+    vec3(F64(@x), F64(@y), F64(@z)).map(notch => if notch > 2.0 { notch - 5.0 } else { notch })
+  direction = slant.normalize() else -target.normal
+  Hole {
+    from: (target.position - direction * wall * F64(@behind)).map(x => x.clamp(-size, size)),
+    to: (target.position + direction * wall * F64(1 + @ahead * @ahead)).map(
+      x => x.clamp(-size, size)
+    ),
+    width: min(wall * (1.0 + 0.5 * F64(@width)), size / 4.0),
+  }
+}
+
+test "a hole in a small shell can't be made, or is clear and leaves the rest as it was" (
+  dials: Dials,
+  age: Age,
+  walls: Walls,
+  fill: Fill,
+  aim: Aim,
+) {
+  set_time_limit(300s)
+  plain = Order { recipe: small_recipe(dials), age, size: 0.7 * F64(walls + 4), wall: 0.7, fill }
+  undrilled = solid_for(plain)
+  hole = aim.hole_in(undrilled, plain.size, plain.wall)
+  order = Order { ..plain, hole }
+  solid = solid_for(order) catch :hole_leaves_thin_part | :hole_cuts_apart { return }
+  expect is_sound(solid.mesh) and flaw_of(read_stl(to_stl(solid.mesh))) is none
+  expect hole_fault_of(hole, order.wall, undrilled.mesh, solid.mesh) is none
   expect wall_fault_of(order, solid, 3) is none
 }
 

@@ -2,6 +2,7 @@ import vectors { vec3 }
 import ../shells { Color, Fill, Gland, Growth, Hole, Opening, Pigment, Recipe, Rhythm, Ribs, Solid }
 import ./helpers { grown, tube }
 import ./model/closed { flaw_of, holds }
+import ./model/holes { HoleFault, hole_fault_of }
 import ./model/triangles { corners_of }
 
 type Place = (F64, F64, F64)
@@ -141,9 +142,14 @@ test "a hole that cuts a needle in two, or swallows it, is refused" {
   expect flaw_of(shorter.mesh) is none and not holds(shorter.mesh, vec3(0.0, 0.0, 1.0))
 }
 
-// A small copy of the tube, whose lip is at z = 8. Its walls are still at ±5.
+// A small copy of the tube, whose lip is at z = 8. Its walls are still at ±5. Any hole that's made
+// in it is judged.
 fn short_tube(fill: Fill, drilled: Hole) -> Solid {
-  grown(tube(), 11).solid_at(11, size: 17.0, wall: 1.0, fill: fill, hole: drilled)
+  shell = grown(tube(), 11)
+  solid = shell.solid_at(11, size: 17.0, wall: 1.0, fill: fill, hole: drilled)
+  expect flaw_of(solid.mesh) is none
+  expect hole_fault_of(drilled, 1.0, shell.solid_at(11, 17.0, 1.0, fill).mesh, solid.mesh) is none
+  solid
 }
 
 // Each of these has `metal` between the hole and the outside, where the solid reaches 0.55 past the
@@ -175,7 +181,6 @@ test "a hole that leaves 1.2 walls of metal is made" {
 
 test "a hole that's over the lip makes a notch" {
   solid = Thinness.bridge_at_the_lip.leaving(-1.0, 2.0)
-  expect flaw_of(solid.mesh) is none
   expect held(solid, [(5.0, 0.1, 8.0), (5.0, 0.1, 7.4), (5.0, 1.7, 8.0)]).size == 2
 }
 
@@ -186,4 +191,17 @@ test "a slanted hole is made, unless it's so near to flat that it leaves a feath
   slanted = hole(1.0, (5.0 - x, 0.0, 8.0 - y), (5.0 + x, 0.0, 8.0 + y))
   solid: Solid? = solid_of(tube(), :hollow, slanted) catch :hole_leaves_thin_part { none }
   expect (solid is not none) == is_made
+}
+
+test "the judge sees a hole that's narrower or wider than it should be" {
+  set_time_limit(120s)
+  asked = hole(2.0, (-9.0, 0.0, 3.0), (9.0, 0.0, 3.0))
+  (made, fault) = each(
+    (Hole { ..asked, width: 1.85 }, HoleFault.blocks_the_cord),
+    (Hole { ..asked, width: 2.15 }, HoleFault.side_too_far),
+    (Hole { ..asked, width: 4.0 }, HoleFault.changed_far_away),
+  )
+
+  undrilled = grown(tube(), 11).solid_at(11, 17.0, 1.0, :filled)
+  expect hole_fault_of(asked, 1.0, undrilled.mesh, short_tube(:filled, made).mesh) == fault
 }

@@ -16,6 +16,12 @@ pub fn area_vector(corners: Triangle) -> Vector {
   (corners[1] - corners[0]).cross(corners[2] - corners[0]) / 2
 }
 
+// Returns its corners, the middles of its edges, and its own middle.
+pub fn samples_of(t: Triangle) -> [Vector; 7] {
+  middle = (t[0] + t[1] + t[2]) / 3
+  [t[0], t[1], t[2], t[0].mix(t[1], 0.5), t[1].mix(t[2], 0.5), t[2].mix(t[0], 0.5), middle]
+}
+
 pub fn distance_to(point: Vector, t: Triangle) -> F64 {
   (closest_point_on_triangle(point, t[0], t[1], t[2]) - point).length()
 }

@@ -1,17 +1,18 @@
 // A slow, plain judge of a solid's wall, colors and steps. It has no lattice: it measures from
 // points on the solid's faces to the shell, and from the shell's vertices back to the solid.
 
-import shells { Count, Face, Fill, Mesh, Recipe, Solid, Vector, Vertex, grow }
+import shells { Count, Face, Fill, Hole, Mesh, Recipe, Solid, Vector, Vertex, grow }
 import vectors { vec3 }
 import extra/space
-import extra/space/bvh
 import extra/space/shapes { closest_point_on_triangle }
 import ./closed { holds, volume_of }
+import ./holes { gap_to }
 import ./rims { rims_of }
-import ./triangles { Triangle, area_vector, corners_of, distance_to }
+import ./sheets { Sheet, sheet_of }
+import ./triangles { Triangle, area_vector, corners_of, samples_of }
 import ./trimming { Slab, slabs_of }
 
-pub data Order { recipe: Recipe, age: Size, size: F64, wall: F64, fill: Fill }
+pub data Order { recipe: Recipe, age: Size, size: F64, wall: F64, fill: Fill, hole: Hole? = none }
 
 pub type Fault =
   | too_thin
@@ -22,9 +23,6 @@ pub type Fault =
   | wrong_step
   | wrong_volume
 
-// Some triangles, with a tree to find the nearest by.
-type Sheet { triangles: List<Triangle>, tree: bvh.Tree }
-
 // What the wall has to go around: the surface, or all the untrimmed bands and a lid.
 type Target { sheet: Sheet, lid: Lid? }
 
@@ -32,7 +30,8 @@ type Target { sheet: Sheet, lid: Lid? }
 type Lid { slab: Slab, point: Vector, inward: Vector }
 
 // Judges every `stride`th face of the solid, and every `stride`th vertex of the shell. It works in
-// the shell's own units, and takes it that the solid is closed.
+// the shell's own units, and takes it that the solid is closed. Within a wall of a hole, it leaves
+// the shape to the judge of holes.
 pub fn wall_fault_of(order: Order, solid: Solid, stride: Count = 1) -> Fault? {
   if (volume_of(solid.mesh) / solid.volume - 1.0).abs() > 1e-9 { return :wrong_volume }
 
@@ -43,23 +42,31 @@ pub fn wall_fault_of(order: Order, solid: Solid, stride: Count = 1) -> Fault? {
   var mesh = solid.mesh
   for edit vertex in mesh.vertices { vertex.position = box.center() + vertex.position * unit }
 
-  if not holds(mesh, shell.vertices[0].position) { return :not_held }
+  hole = order.hole.map(given => {
+    (from, to) = (box.center() + given.from * unit, box.center() + given.to * unit)
+    Hole { from, to, width: given.width * unit }
+  })
+
+  kept = shell.vertices.map(vertex => vertex.position).filter(point => is_past(hole, wall, point))
+  if kept.first() is some(point) and not holds(mesh, point) { return :not_held }
   skin = sheet_of(mesh.faces.map(face => corners_of(mesh, face)))
-  for i, vertex in shell.vertices {
-    if i % stride == 0 and (skin.nearest(vertex.position) - vertex.position).length() < 0.5 * wall {
-      return :too_thin
-    }
+  for i, point in kept {
+    if i % stride == 0 and skin.distance_to(point) < 0.5 * wall { return :too_thin }
   }
 
   surface = sheet_of(shell.faces.map(face => corners_of(shell, face)))
   target = if order.fill is :filled { swept(order) } else { Target { sheet: surface, lid: none } }
   for i, face in mesh.faces {
     if i % stride != 0 { continue }
-    if target.fault_of(corners_of(mesh, face), wall) is some(fault) { return fault }
+    if target.fault_of(corners_of(mesh, face), wall, hole) is some(fault) { return fault }
     if history_fault_of(mesh, face, shell, surface, 1e-6 * wall) is some(fault) { return fault }
   }
 
   none
+}
+
+fn is_past(hole: Hole?, gap: F64, point: Vector) -> Bool {
+  gap_to(hole else return true, point) > gap
 }
 
 fn swept(order: Order) -> Target {
@@ -77,15 +84,9 @@ fn swept(order: Order) -> Target {
   }
 }
 
-// It tries the face's corners, the middles of its edges, and its own middle.
-fn Target.fault_of(self, t: Triangle, wall: F64) -> Fault? {
-  middles = [
-    t[0].mix(t[1], 0.5),
-    t[1].mix(t[2], 0.5),
-    t[2].mix(t[0], 0.5),
-    (t[0] + t[1] + t[2]) / 3,
-  ]
-  for point in t[..] + middles {
+fn Target.fault_of(self, t: Triangle, wall: F64, hole: Hole?) -> Fault? {
+  for point in samples_of(t) {
+    if not is_past(hole, wall, point) { continue }
     nearest = @nearest(point)
     walls = (point - nearest).length() / wall
     if walls < 0.5 { return :too_thin }
@@ -140,24 +141,4 @@ fn has_color_of(vertex: Vertex, shell: Mesh, source: Face) -> Bool {
 
 fn levels_of(vertex: Vertex) -> Vector {
   vec3(F64(vertex.color.red), F64(vertex.color.green), F64(vertex.color.blue))
-}
-
-fn sheet_of(take triangles: List<Triangle>) -> Sheet {
-  Sheet { tree: bvh.new(triangles.map(t => space.Bounds.from_points(t))), triangles }
-}
-
-fn Sheet.nearest(self, point: Vector) -> Vector {
-  found = @tree.nearest(point, F64.infinity(), i => {
-    [a, b, c] = @triangles[i]
-    closest_point_on_triangle(point, a, b, c)
-  })
-
-  found?.point else panic("a sheet has triangles")
-}
-
-fn Sheet.all_nearest(self, point: Vector, tie: F64) -> List<Int> {
-  limit = (@nearest(point) - point).length() + tie
-  var found = List<Int>()
-  @tree.query_box(space.Bounds.from_points([point]).expand(limit), edit found)
-  found.filter(i => distance_to(point, @triangles[i]) <= limit)
 }
