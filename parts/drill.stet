@@ -8,7 +8,7 @@ import extra/space/bvh
 import ./core { Core, height_over, horizon, reach }
 import ./field { Field }
 import ./hole { Hole }
-import ./lattice { Node }
+import ./lattice { Node, spacing }
 import ./numbers { Vector }
 import ./skin { Skin, clearance, height_error }
 
@@ -43,9 +43,17 @@ internal fn Drill.new(hole: Hole, core: Core, field: Field, skin: Skin) -> Drill
   blank = Blank { field, skin: Cloud(skin.points.map(point => point.position)) }
 
   // These start under each point of the skin whose ball might reach a point that the hole changes.
-  centers = blank.skin.points.filter_map(point => {
+  var centers = blank.skin.points.filter_map(point => {
     if not (-reach < hole.gap_to(point) < 1.0 + 2.0 * reach) { return none }
     blank.settle(try core.nearest(point), hole)
+  })
+
+  // Under a crease, balls also fit away from the core. One that's nearly on it would only make the
+  // edge lumpy.
+  field.lattice.each_node(node => {
+    if not field.holds(node) or (hole.gap_to(node.position()) - keep_out).abs() > spacing { return }
+    center = blank.settle(node.position(), hole) else return
+    if core.height_at(center) > margin - reach { centers.push(center) }
   })
 
   Drill { hole, core, blank, edge_centers: Cloud(centers) }

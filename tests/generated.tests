@@ -276,6 +276,14 @@ fn Aim.hole_in(self, solid: Solid, size: F64, wall: F64) -> Hole {
   }
 }
 
+fn expect_good_hole(order: Order, undrilled: Solid) {
+  solid = solid_for(order)
+  expect is_sound(solid.mesh) and flaw_of(read_stl(to_stl(solid.mesh))) is none
+  expect order.hole is some(hole)
+    and hole_fault_of(hole, order.wall, undrilled.mesh, solid.mesh) is none
+  expect wall_fault_of(order, solid, 3) is none
+}
+
 test "a hole in a small shell can't be made, or is clear and leaves the rest as it was" (
   dials: Dials,
   age: Age,
@@ -287,11 +295,34 @@ test "a hole in a small shell can't be made, or is clear and leaves the rest as 
   plain = Order { recipe: small_recipe(dials), age, size: 0.7 * F64(walls + 4), wall: 0.7, fill }
   undrilled = solid_for(plain)
   hole = aim.hole_in(undrilled, plain.size, plain.wall)
-  order = Order { ..plain, hole }
-  solid = solid_for(order) catch :hole_leaves_thin_part | :hole_cuts_apart { return }
-  expect is_sound(solid.mesh) and flaw_of(read_stl(to_stl(solid.mesh))) is none
-  expect hole_fault_of(hole, order.wall, undrilled.mesh, solid.mesh) is none
-  expect wall_fault_of(order, solid, 3) is none
+  expect_good_hole(Order { ..plain, hole }, undrilled) catch :hole_leaves_thin_part
+    | :hole_cuts_apart {}
+}
+
+test "a hole that comes out in a crease leaves no thin spur there" {
+  dials = Dials {
+    outline: :wedge,
+    is_clockwise: true,
+    is_left_handed: true,
+    steps_per_turn: 4,
+    widening: 1,
+    radius: 3,
+    drop: 1,
+    twist: 1,
+    rib: 1,
+    spine: 0,
+    spine_place: 3,
+    has_spurts: false,
+  }
+
+  plain = Order { recipe: small_recipe(dials), age: 12, size: 7.0, wall: 0.7, fill: :filled }
+  hole = Hole {
+    from: vec3(-0.4037, 1.4537, 0.1412),
+    to: vec3(-0.4037, -2.0463, 0.1412),
+    width: 1.05,
+  }
+
+  expect_good_hole(Order { ..plain, hole }, solid_for(plain))
 }
 
 test "a wild shell is refused or gives a solid that prints" (
