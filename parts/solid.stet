@@ -8,6 +8,7 @@ import ./bridge
 import ./core { Core, reach }
 import ./drill { Drill }
 import ./field { Field }
+import ./fringe
 import ./hole { Hole }
 import ./lattice { Node }
 import ./lid { Lid }
@@ -107,6 +108,7 @@ fn drilled(hole: Hole, core: Core, field: Field, skin: Skin, wall: F64) -> Mesh
 
   drilled_skin = drill.skin()
   if not drilled_skin.is_one_piece() { fail :hole_cuts_apart }
+  if not fringe.is_kept(hole, skin, drilled_skin) { fail :hole_leaves_thin_part }
   colored(drilled_skin, core, drill, wall)
 }
 

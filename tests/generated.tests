@@ -325,6 +325,27 @@ test "a hole that comes out in a crease leaves no thin spur there" {
   expect_good_hole(Order { ..plain, hole }, solid_for(plain))
 }
 
+test "a hole is refused if rounding its edge would open a crease that's over a wall away" {
+  dials = Dials {
+    outline: :square,
+    is_clockwise: true,
+    is_left_handed: true,
+    steps_per_turn: 2,
+    widening: 3,
+    radius: 1,
+    drop: 3,
+    twist: 1,
+    rib: 1,
+    spine: 0,
+    spine_place: 3,
+    has_spurts: true,
+  }
+
+  hole = Hole { from: vec3(2.2508, -4.0784, 1.3758), to: vec3(0.3841, -2.2117, 2.3091), width: 1.4 }
+  order = Order { recipe: small_recipe(dials), age: 1, size: 10.5, wall: 0.7, fill: :hollow, hole }
+  expect solid_for(order) fails :hole_leaves_thin_part
+}
+
 test "a wild shell is refused or gives a solid that prints" (
   dials: Dials,
   growth: Growth?,

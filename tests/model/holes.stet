@@ -77,10 +77,10 @@ fn longest_side_of(t: Triangle) -> F64 {
 }
 
 // The other solid doesn't have this face. One that's partly within a wall of the hole may tilt, but
-// past that it has to stay within the wall's own tolerance, which is a tenth.
+// past that it has to stay within a twentieth of a wall.
 fn is_far_change(hole: Hole, t: Triangle, other: Sheet) -> Bool {
   t.all(corner => gap_to(hole, corner) > 1.4)
-    or samples_of(t).any(point => gap_to(hole, point) > 1.0 and other.distance_to(point) > 0.1)
+    or samples_of(t).any(point => gap_to(hole, point) > 1.0 and other.distance_to(point) > 0.05)
 }
 
 // It's on an edge instead, if the metal behind it had no room for a ball that's 1.1 walls wide.
