@@ -37,6 +37,7 @@ internal fn is_left_by(hole: Hole, core: Core, skin: Skin) -> Bool {
   })
 }
 
+// allow(deep-input): It only goes `splits` deep.
 fn is_between(hole: Hole, a: Sample, b: Sample, c: Sample, splits_left: Size) -> Bool {
   claim terminates
 

@@ -1,0 +1,72 @@
+// Drills each adult specimen, and checks its hole and its STL file.
+
+import shells { Fill, Hole, Shell, Solid }
+import specimens { Specimen }
+import vectors { vec3 }
+import ../tests/model/closed { flaw_of, holds, volume_of }
+import ../tests/model/holes { hole_fault_of }
+import ../tests/model/stl { read_stl }
+import ../tests/model/walls { Order, wall_fault_of }
+
+// The model of the wall is slow, so it judges one face in this many.
+const stride = 101
+
+// It's about 4 mm back from the snail's lip, as in README.md.
+const cord_hole = Hole { from: vec3(5.3, -2.2, 11.0), to: vec3(7.5, -2.2, 14.4), width: 2.0 }
+
+// Most are as wide as a hole can be, since those take longest.
+fn wide_hole_in(specimen: Specimen) -> Hole {
+  match specimen {
+    :snail => Hole { from: vec3(-9.0, 10.0, 6.0), to: vec3(-3.0, -5.0, -1.0), width: 7.5 }
+    :nautilus => Hole { from: vec3(-8.0, 8.0, 1.0), to: vec3(-9.0, -9.0, -2.0), width: 7.5 }
+    :wentletrap => Hole { from: vec3(1.0, -10.0, 6.0), to: vec3(-12.0, -3.0, -1.0), width: 7.5 }
+    :murex => Hole { from: vec3(13.0, -3.0, 2.0), to: vec3(-2.0, 5.0, 2.0), width: 4.0 }
+    :cone => Hole { from: vec3(4.0, -13.0, 1.0), to: vec3(-11.0, -13.0, -5.0), width: 7.5 }
+    :ram => Hole { from: vec3(0.0, -9.0, 15.0), to: vec3(-5.0, 0.0, 2.0), width: 7.5 }
+    :tusk => Hole { from: vec3(0.0, 0.0, 14.0), to: vec3(-15.0, 0.0, 5.0), width: 1.0 }
+  }
+}
+
+fn main() -> u8 {
+  // A hollow solid has more faces than a filled one, and takes longer.
+  var cases = Specimen.all.map(specimen => (specimen, Fill.hollow, wide_hole_in(specimen)))
+  cases.push((:snail, :filled, wide_hole_in(:snail)))
+  cases.push((:snail, :hollow, cord_hole))
+
+  var status: u8 = 0
+  for (specimen, fill, hole) in cases {
+    if fault_of(specimen, fill, hole) is some(fault) {
+      Log.line("{specimen.name}, {fill.name}, {hole.width} wide: {fault}")
+      status = 1
+    }
+  }
+
+  status
+}
+
+fn fault_of(specimen: Specimen, fill: Fill, hole: Hole) -> Str? {
+  (recipe, age) = (specimen.recipe(), specimen.adult_age)
+  order = Order { recipe, age, size: 30.0, wall: 0.8, fill, hole }
+  var shell = Shell(recipe)
+  shell.grow_to(age)
+  start = Clock.monotonic()
+  solid = shell.solid_at(age, order.size, order.wall, fill, hole)
+  if Clock.monotonic() - start >= 10s { return "it took ten seconds" }
+  if solid.mesh.faces.size >= 1_000_000 { return "it has a million faces" }
+
+  printed = read_stl(shells.to_stl(solid.mesh))
+  if flaw_of(printed) is some(flaw) { return flaw.name }
+  if (volume_of(printed) / solid.volume - 1.0).abs() > 1e-3 { return "the file has another volume" }
+  if wall_fault_of(order, solid, stride) is some(fault) { return fault.name }
+
+  undrilled = shell.solid_at(age, order.size, order.wall, fill)
+  if hole == cord_hole and not is_pendant(solid, undrilled) { return "it has the wrong hole" }
+  hole_fault_of(hole, order.wall, undrilled.mesh, solid.mesh)?.name
+}
+
+fn is_pendant(solid: Solid, undrilled: Solid) -> Bool {
+  holds(solid.mesh, vec3(4.6, -2.3, 13.7))
+    and holds(solid.mesh, vec3(8.0, -2.1, 11.4))
+    and not holds(solid.mesh, vec3(6.4, -2.2, 12.7))
+    and 2.5 <= undrilled.volume - solid.volume <= 4.5
+}
