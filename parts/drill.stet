@@ -14,7 +14,7 @@ import ./skin { Skin, clearance, height_error }
 
 // How far the skin's points are from the hole. As with `reach`, a flat face cuts the corner between
 // them, and in a hole that's one wall wide it needs all of this to stay out.
-internal const margin = reach - 0.5
+const margin = reach - 0.5
 
 // The least gap between the hole and the center of a ball.
 const keep_out = margin + reach
@@ -61,10 +61,13 @@ internal fn Drill.new(hole: Hole, core: Core, field: Field, skin: Skin) -> Drill
 
 // Whether an edge is so sharp that it can't be rounded off within a wall of the hole.
 internal fn Drill.leaves_feather_edge(self) -> Bool {
-  @blank.skin.points.any(point => {
-    1.0 < @hole.gap_to(point) < keep_out + horizon
-      and height_over(@nearest_center(point), point) > overhang
-  })
+  // Written with `any`, this keeps the proof of `solids_agree` from finishing.
+  for point in @blank.skin.points {
+    if not (1.0 < @hole.gap_to(point) < keep_out + horizon) { continue }
+    if height_over(@nearest_center(point), point) > overhang { return true }
+  }
+
+  false
 }
 
 // Returns the skin of the drilled solid.

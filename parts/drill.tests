@@ -1,4 +1,5 @@
 import vectors { vec3 }
+import ./lattice { links, tetrahedra }
 import ./mesh { Color, Face, Mesh, Vertex }
 import ./surface { Surface }
 
@@ -44,4 +45,16 @@ test "a slanted hole is kept clear, and moves no point that's a wall from it" {
   (far_before, far_after) = (beyond_a_wall(before, hole), beyond_a_wall(after, hole))
   expect far_before.size == far_after.size > 0
   for i, point in far_before { expect (point - far_after[i]).length() < 1e-6 }
+}
+
+// The judge of holes only tries some. This is why the cord fits in any other. A face lies in a ball
+// around one of the lattice's tetrahedra, and its corners are all that far from the hole's line.
+test "no point of a face can be in the hole, and its side is within a tenth of a wall" {
+  corners = tetrahedra[each(0..6)].map(corner => links[corner].position())
+  middle = (corners[0] + corners[1] + corners[2] + corners[3]) / 4
+  radius = (corners[each(0..4)] - middle).length()
+  error = height_error + clearance
+  narrowest = 0.5
+  expect ((narrowest + margin - error).powi(2) - radius.powi(2)).sqrt() > narrowest
+  expect margin + error <= 0.1
 }

@@ -7,7 +7,7 @@ import ./history { History, are_below }
 import ./hole { Hole }
 import ./interior { Interior }
 import ./mesh { Face, Mesh, Vertex }
-import ./numbers { reach }
+import ./numbers { is_within, reach }
 import ./patch { Patch, are_all_below }
 import ./pigment { Stain, color_at }
 import ./recipe { CannotGrow, Recipe }
@@ -146,6 +146,23 @@ pub fn Shell.solid_at(
   // A hundredth is always accepted, and a wall that's under it by more than rounding never is.
   claim if fails :bad_wall { not (size / 100.0 <= wall <= size / 4.0) }
   claim if succeeds { size * 0.009_999_999_999 <= wall <= size / 4.0 }
+
+  // A hole's numbers are the reason only if they're out of range, and then there's never a solid.
+  spec is_width_ok = if hole is some(asked) { wall <= asked.width <= size / 4.0 } else { true }
+  spec are_ends_ok = if hole is some(asked) {
+    asked.from != asked.to and is_within(asked.from, size) and is_within(asked.to, size)
+  } else {
+    true
+  }
+
+  claim if fails :bad_hole_width { not is_width_ok }
+  claim if fails :bad_hole_ends { not are_ends_ok }
+  claim if succeeds { is_width_ok and are_ends_ok }
+
+  // If no hole is asked for, none is ever the reason.
+  claim if hole is none {
+    never (fails :hole_misses | :hole_is_sealed | :hole_leaves_thin_part | :hole_cuts_apart)
+  }
 
   // Nothing that was laid later shows in it.
   claim if succeeds {
