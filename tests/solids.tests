@@ -1,8 +1,8 @@
 import vectors { vec3 }
 import extra/space
 import ../shells {
-  Color, Fill, Gland, Growth, Mesh, Opening, Pigment, Recipe, Rhythm, Ribs, Shell, Solid, Spurts,
-  Vector,
+  Color, Fill, Gland, Growth, Hole, Mesh, Opening, Pigment, Recipe, Rhythm, Ribs, Shell, Solid,
+  Spurts, Vector,
 }
 import ../specimens { Specimen }
 import ./helpers { grown, tube }
@@ -161,5 +161,9 @@ test "a shell whose neck is too fine to have any faces is refused, unless the wa
 
   shell = grown(recipe, 3)
   expect shell.solid_at(3, size: 7.0, wall: 1.0) fails :not_one_piece
+
+  // It's refused even if a hole would take one of the pieces away.
+  hole = Hole { from: vec3(0.0, 0.0, 0.0), to: vec3(0.0, 0.0, 7.0), width: 1.5 }
+  expect shell.solid_at(3, size: 7.0, wall: 1.0, hole: hole) fails :not_one_piece
   expect flaw_of(shell.solid_at(3, size: 4.0, wall: 1.0).mesh) is none
 }
