@@ -71,3 +71,8 @@
 - The volume is that of the drilled solid. A hole's side has normals, colors and steps like the rest.
 - A hole is refused with a reason if it misses the solid, has no way out, leaves the solid in pieces or
   leaves none of it, or would leave a part thinner than the wall.
+- A hole needs 1.125 walls of metal between it and any surface that faces straight away from it, since
+  its side may take a tenth. So one that only dents a hollow solid's wall is refused.
+- A hole is also refused as leaving a thin part if rounding its edge would move the surface by over a
+  twentieth of a wall, more than a wall from it. That starts about 70 degrees from straight in.
+- A hole that grazes the solid by under about a twentieth of a wall may count as missing it.

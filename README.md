@@ -2,7 +2,7 @@
 A Stet package that grows shells, horns and tusks. You draw an opening and say how it widens, turns
 and advances. The package adds ring after ring, with ribs, spines, growth spurts and pigment, trims
 whatever would lie inside an older turn, and returns a colored mesh for any age. It can also turn that
-into a solid for a 3D printer.
+into a solid for a 3D printer, with a hole for a cord.
 
 ## Start here
 Add it to your program with `stet add DIR scope/shells`, where DIR is this folder.
@@ -87,6 +87,52 @@ At 30 mm with a 0.8 mm wall, a specimen takes up to 2.5 s and has up to 610,000 
 the square of size over wall, so at the thinnest wall the snail takes 14 s and 750 MB, for 4.6 million
 faces. A very large `detail` is slow too: a filled tube with 10,000 points takes 30 s.
 
+## Making a pendant
+Pass `solid_at` a `Hole`, with its two ends and its width in the solid's own millimeters and axes. This
+one goes through the snail's wall, about 4 mm back from its lip.
+
+```stet
+import io
+import scope/shells { Hole, Shell }
+import scope/shells/specimens { Specimen }
+import vectors { vec3 }
+
+fn main() {
+  var snail = Shell(Specimen.snail.recipe())
+  snail.grow_to(520)
+
+  hole = Hole { from: vec3(5.3, -2.2, 11.0), to: vec3(7.5, -2.2, 14.4), width: 2.0 }
+  pendant = snail.solid_at(520, size: 30.0, wall: 0.8, hole: hole)
+  io.save("pendant.stl", shells.to_stl(pendant.mesh))
+}
+```
+
+To place your own, make the solid without a hole, pick a vertex, and put an end on each side of it
+along its normal.
+
+- **The hole** is all that's within half its width of the line between its ends, so one that stops in
+  the metal has a round bottom. The solid holds none of it, and its side is at most a tenth of a wall
+  farther out.
+- **Its width** is from one wall to a quarter of the size. Its ends must differ, and each of their
+  coordinates is from minus the size to the size.
+- It's drilled through the finished solid, so what was filled stays filled around it, and a hollow stays
+  empty. The volume is that of the drilled solid, and the side has normals, colors and steps like the rest.
+- Its edges are rounded off. More than a wall from it, the solid keeps its shape, though a face that
+  lies across that limit may move by a twentieth of a wall.
+
+A hole that can't be made fails with `CannotMakeSolid` too:
+
+| Reason | The hole |
+|-|-|
+| `bad_hole_width`, `bad_hole_ends` | Has a number that's out of range, or equal ends |
+| `hole_misses` | Doesn't touch the solid, or barely grazes it |
+| `hole_is_sealed` | Is wholly inside the metal |
+| `hole_cuts_apart` | Would leave the solid in pieces, or leave none of it |
+| `hole_leaves_thin_part` | Would leave a floor, a skin or a bridge that's thinner than the wall, or an edge that can't be rounded off within a wall. Leave 1.2 walls of metal beside and below it, go right through any wall or rib that it touches, and keep within 65 degrees of straight in |
+
+At 30 mm with a 0.8 mm wall, a drilled specimen takes up to 3.5 s. At the thinnest wall, the snail with
+the widest hole takes 24 s and 1.6 GB.
+
 ## A recipe
 | Part | What it sets |
 |-|-|
@@ -150,18 +196,22 @@ the ranges of settings are checked at run time, where they aren't proved.
   waves, then a step in which none of its glands is on a beat makes none of it, and with a `fade` of 0
   loses none. When a rhythm beats, where glands and waves put pigment, how fast a recipe's settings
   spread and fade it, and how it becomes color, are only tested.
-- Two shells of one recipe never give different solids for the same age and settings, however far each
-  has grown, and no face of a solid has a step after its age. `solid_at` can only read its shell.
+- Two shells of one recipe never give different solids for the same age, settings and hole, however
+  far each has grown, and no face of a solid has a step after its age. `solid_at` can only read its
+  shell.
 - A solid is refused for its age or its size just when that's out of range. A wall that's in range is
   never the reason, and one that's out of range by more than rounding never gives a solid.
+- A hole's width and ends are never the reason if they're in range, and never give a solid if they
+  aren't. A solid with no hole is never refused for a reason that's about one.
 
-That a solid is in one piece is checked on every call. That an ordinary shell passes that check, and
-all else about a solid's shape, is only tested.
+That a solid is in one piece is checked on every call. So is that it keeps its shape more than a wall
+from a hole, at seven points in each face near that limit. That an ordinary shell or hole passes those
+checks, and all else about a solid's shape, is only tested. That includes that the cord fits.
 
 ## What's only tested
 The geometry and the colors are compared with slow, plain models in tests/model. They take an
-opening's points as given, and share no other geometry with the package, except that the judge of
-walls uses the same library to find nearest points.
+opening's points as given, and share no other geometry with the package, except that the judges of
+walls and holes use the same library to find nearest points.
 
 | What | How it's tested |
 |-|-|
@@ -174,6 +224,9 @@ walls uses the same library to find nearest points.
 | A recipe is either refused or gives finite positions and unit normals | Generated settings from the whole of each type's range, and openings of extreme sizes |
 | A solid is closed and in one piece, and its faces point outward, have an area and don't cross | Every edge and face, on generated shells. Also as read back from STL, on wild shells, each adult specimen and two solids with the thinnest wall |
 | A solid's wall is within its limits, pockets and lids are right, and so are its volume, normals, colors and steps | Seven points in every third face of generated solids, and in every 101st of the large ones, and by examples. Between those points the limits of half a wall and a whole one rest on an argument in parts/solid.stet, whose arithmetic is tested. A crease or a narrow gap is where a ball two walls wide can't touch the surface |
+| A cord fits the hole, its side is within its limit, no thin part is left, and the rest keeps its shape | Every face near the hole against the undrilled solid, on generated holes and one in each adult specimen, and by examples. A new vertex needs a ball a wall wide within a tenth of a wall of it. Necks aren't judged in a crease, nor the side on a rounded edge. That the cord fits any other hole rests on an argument in parts/drill.tests, whose arithmetic is tested |
+| Which holes can't be made, and why | By examples, on each side of the limits |
+| A solid with no hole is as it was before there were holes | Checksums of the tube's solids and the snail's |
 | The PLY text and the STL bytes | One example each. No other program has read them, and nothing has been printed |
 
 The demo and its pictures have no test.
