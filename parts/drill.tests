@@ -58,3 +58,13 @@ test "no point of a face can be in the hole, and its side is within a tenth of a
   expect ((narrowest + margin - error).powi(2) - radius.powi(2)).sqrt() > narrowest
   expect margin + error <= 0.1
 }
+
+test "an edge is a feather just if the hole is nearly flat to the plate" {
+  (degrees, is_feather) = each((0.0, false), (60.0, false), (78.0, true))
+  slant = vec3(degrees.to_radians().sin(), 0.0, degrees.to_radians().cos()) * 9.0
+  core = plate()
+  field = Field(vec3(5.55, 5.55, 0.55), point => core.height_at(point))
+  skin = Skin(field, point => core.height_at(point))
+  drill = Drill(Hole { from: -slant, to: slant, width: 1.0 }, core, field, skin)
+  expect drill.leaves_feather_edge() == is_feather
+}

@@ -186,7 +186,7 @@ test "a hole that's over the lip makes a notch" {
 
 test "a slanted hole is made, unless it's so near to flat that it leaves a feather edge" {
   set_time_limit(300s)
-  (degrees, is_made) = each((45.0, true), (65.0, true), (80.0, false))
+  (degrees, is_made) = each((45.0, true), (65.0, true), (74.0, false), (80.0, false))
   (x, y) = (8.0 * degrees.to_radians().cos(), 8.0 * degrees.to_radians().sin())
   slanted = hole(1.0, (5.0 - x, 0.0, 8.0 - y), (5.0 + x, 0.0, 8.0 + y))
   solid: Solid? = solid_of(tube(), :hollow, slanted) catch :hole_leaves_thin_part { none }
