@@ -180,7 +180,7 @@ the ranges of settings are checked at run time, where they aren't proved.
 - No method of a Shell changes or removes a vertex, a color or a face that's already there, or
   changes the mesh for an earlier age. So an older surface is always kept.
 - A recipe has one mesh for each age, whether you get it from `shells.grow`, grow a Shell bit by bit
-  or look back with `mesh_at`. That mesh begins with each younger one. Its shape is only tested.
+  or look back with `mesh_at`. Each younger mesh is the start of that one. Its shape is only tested.
 - `mesh_at` answers for every age up to the shell's own, with all the faces of that step and the
   earlier ones, and no others. Its faces, and those of `shells.grow`, use only their own mesh's vertices.
 - Each face that `Shell.grow` adds records the step that it was added in. If that call fails, nothing
@@ -188,25 +188,31 @@ the ranges of settings are checked at run time, where they aren't proved.
 - Growing to an age is refused just when `rim_at` refuses some step up to the one after that age.
   `rim_at` either refuses, or gives a point for each of the opening's, with no coordinate past 1e30
   and no NaN. Which recipes it refuses, and with what reason, is only tested.
-- Trimming's shortcut past runs of old rings finds each ring that checking them one by one would,
-  however long the shell is, unless a ring's bounds hold a NaN. That check itself, and the cutting
-  that follows, are only tested.
-- Spreading keeps a pigment's total, moves each point toward its neighbors by the rate that it's given,
-  and keeps a clean point clean if both its neighbors are. Fading never adds any. If a pigment has no
-  waves, then a step in which none of its glands is on a beat makes none of it, and with a `fade` of 0
-  loses none. When a rhythm beats, where glands and waves put pigment, how fast a recipe's settings
-  spread and fade it, and how it becomes color, are only tested.
-- Two shells of one recipe never give different solids for the same age, settings and hole, however
-  far each has grown, and no face of a solid has a step after its age. `solid_at` can only read its
-  shell.
+- However long the shell is, trimming's quick search finds each nearby old ring that checking them one
+  by one would, unless a ring's bounds hold a NaN. What counts as nearby, and the cutting that
+  follows, are only tested.
+- Spreading keeps a pigment's total over the rim's points. It evens out each point with its two
+  neighbors, and a clean point between clean ones stays clean. Fading never adds any.
+- If a pigment has no waves, a step in which none of its glands is on a beat makes none of it, and with
+  a `fade` of 0 loses none. When a rhythm beats, where glands and waves put pigment, how fast it
+  spreads and fades, and how it becomes color, are only tested.
+- If two shells of one recipe both give a solid for the same age, settings and hole, it's the same
+  solid, however far each has grown. No face of a solid has a step after its age, and making one never
+  changes the shell.
 - A solid is refused for its age or its size just when that's out of range. A wall that's in range is
   never the reason, and one that's out of range by more than rounding never gives a solid.
 - A hole's width and ends are never the reason if they're in range, and never give a solid if they
   aren't. A solid with no hole is never refused for a reason that's about one.
 
-That a solid is in one piece is checked on every call. So is that it keeps its shape more than a wall
-from a hole, at seven points in each face near that limit. That an ordinary shell or hole passes those
-checks, and all else about a solid's shape, is only tested. That includes that the cord fits.
+Nothing about a solid's shape is proved. Two things are checked on every call:
+
+- It's in one piece. Any joint counts, however thin, so where two parts of a shell barely touch, a hole
+  can leave them hanging by less than a wall (see REVIEWS.md).
+- Just over a wall from a hole, its surface has moved by at most a twentieth of a wall. That's measured
+  at seven points in each face.
+
+The rest is only tested, including that the cord fits, that the wall is thick enough, and that an
+ordinary shell or hole gives a solid at all.
 
 ## What's only tested
 The geometry and the colors are compared with slow, plain models in tests/model. They take an
