@@ -56,6 +56,31 @@ test "an outline with no clear inside is refused" {
   expect Opening.polygon(each(bow_tie, pinched)) fails :crosses_itself
 }
 
+test "three points on a line have no area, even if rounding takes them off it" {
+  line = drawing(
+    each(
+      [(0.1, 0.2), (0.4, 0.5), (0.7, 0.8)],
+      [(0.0, 0.0), (0.1, 0.3), (0.7, 2.1)],
+      [(1000.1, 1000.2), (1000.4, 1000.5), (1000.7, 1000.8)],
+    )
+  )
+
+  expect Opening.polygon(line) fails :no_area
+  expect Opening.rounded(line) fails :no_area
+}
+
+test "a thin triangle and a tiny one are accepted" {
+  triangle = drawing(
+    each(
+      [(0.0, 0.0), (1.0, 0.0), (0.5, 0.000_001)],
+      [(0.0, 0.0), (0.000_000_001, 0.0), (0.0, 0.000_000_001)],
+    )
+  )
+
+  expect Opening.polygon(triangle) succeeds
+  expect Opening.rounded(triangle) succeeds
+}
+
 test "a coordinate that's out of range is refused" {
   bad = each(F64.nan(), F64.infinity(), -1e31)
   expect Opening.polygon(square() + [vec2(0.0, bad)]) fails :out_of_range
