@@ -241,3 +241,48 @@ test "a drawing that would cross itself once it's rounded is refused" {
   expect Opening.polygon(hook) succeeds
   expect Opening.rounded(hook) fails :crosses_itself
 }
+
+// Each is 1 long, and its points are within `stray` of the x axis. No other line does better.
+type Sliver = triangle | slanted | lens
+
+fn Sliver.corners(self, stray: F64) -> List<Point> {
+  pairs: List<(F64, F64)> = match self {
+    :triangle => [(0.0, -1.0), (1.0, -1.0), (0.3, 1.0)]
+    :slanted => [(0.0, -1.0), (0.9, -1.0), (1.0, 1.0), (0.1, 1.0)]
+    :lens => [(0.0, 0.0), (0.2, -1.0), (0.7, -1.0), (1.0, 0.5), (0.8, 1.0), (0.4, 1.0)]
+  }
+
+  pairs.map(((x, y)) => vec2(x, y * stray))
+}
+
+type Degrees = Int where 0 <= it < 360
+
+test "a drawing has no area just if it's within a ten-billionth of its size of a line" (
+  sliver: Sliver,
+  heading: Degrees,
+  size: Slip,
+  offset: (Slip, Slip),
+  first: Coordinate,
+) {
+  angle = F64(heading).to_radians()
+  (direction, start) = (vec2(angle.cos(), angle.sin()), vec2(F64(offset.0), F64(offset.1)) * 33.3)
+  for stray in [1e-12, 0.5e-10, 0.99e-10, 1.01e-10, 1e-8] {
+    corners = sliver.corners(stray)
+    drawn = List.filled_by(corners.size, i => {
+      (start + corners[(first + i) % corners.size].rotate(direction)) * 1e6.powi(size)
+    })
+
+    if stray < 1e-10 {
+      expect Opening.polygon(drawn) fails :no_area
+      expect Opening.rounded(drawn) fails :no_area
+    } else {
+      expect Opening.polygon(drawn) succeeds
+    }
+  }
+}
+
+test "a drawing that's on a line and touches itself is refused for touching" {
+  folded = drawing([(0.0, 0.0), (0.5, 0.0), (1.0, 0.0), (0.7, 0.0)])
+  crossed = drawing([(0.0, 0.0), (0.4, 1e-11), (0.6, -1e-11), (1.0, 0.0)])
+  expect Opening.polygon(each(folded, crossed)) fails :crosses_itself
+}
