@@ -34,6 +34,8 @@
   step turns it by at most 90 degrees, even in a spurt.
 - A point that repeats the one before it, or closes the drawing, is ignored, even if it's off by up to
   a ten-billionth of the drawing's size.
+- The size of a drawing that's nearly on a line is its length. If it also touches itself, that's the
+  reason for refusing it, but three points never count as touching.
 - A step that lies wholly in or on older turns adds no faces.
 - A ring is trimmed against all older steps, but not against itself. Spines that cross each other, or
   a fast twist against the pillar, can make one ring pass through itself.

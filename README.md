@@ -147,9 +147,12 @@ A `Rhythm` beats for `lasts` steps in every `period`. A place or a width on the 
 the way around it, from the first point that you drew. Lengths are in the drawing's units, and grow
 as the opening does. The comments in parts/ describe each field.
 
-A drawing that crosses itself or has no area fails with `BadOpening`, and a shell that floats can't
-hold fails with `CannotGrow`. A setting outside its type's range is a bug in the caller, so test one
-that comes from a user first, as in `Fraction.of(x)`.
+A drawing that crosses or touches itself, or has no area, fails with `BadOpening`. One that lies within
+a ten-billionth of its size of a straight line counts as having no area. A `rounded` drawing also fails
+if its rounded curve would, as when the curve of a thin L crosses itself.
+
+A shell that floats can't hold fails with `CannotGrow`. A setting outside its type's range is a bug in
+the caller, so test one that comes from a user first, as in `Fraction.of(x)`.
 
 ## A mesh
 A `Vertex` has a position, a normal and an sRGB color. A `Face` has three corners, counterclockwise
@@ -226,7 +229,7 @@ walls and holes use the same library to find nearest points.
 | Each face, whole or cut, faces outward, has the normals and colors of the untrimmed surface, and covers no other piece | Against a model, on the same generated shells and specimens. It reads each ring's colors from a straight tube that the package grows |
 | A left-handed shell's surface is the mirror image of the right-handed one's. Where it's cut, the pieces may differ | Each step's area, direction and middle, on generated shells, and face by face on a horn |
 | Glands, waves, spreading and fading give the colors that the recipe says | That tube against a model, on generated pigments. Glands on a tie are compared with whole numbers |
-| A drawing is refused just when it crosses or touches itself, has no area or is out of range | Against a model on a small grid, and by examples |
+| A drawing is refused just when it crosses or touches itself, has no area or is out of range | Against a model on a small grid, on generated slivers on each side of the limit, and by examples |
 | A recipe is either refused or gives finite positions and unit normals | Generated settings from the whole of each type's range, and openings of extreme sizes |
 | A solid is closed and in one piece, and its faces point outward, have an area and don't cross | Every edge and face, on generated shells. Also as read back from STL, on wild shells, each adult specimen and two solids with the thinnest wall |
 | A solid's wall is within its limits, pockets and lids are right, and so are its volume, normals, colors and steps | Seven points in every third face of generated solids, and in every 101st of the large ones, and by examples. Between those points the limits of half a wall and a whole one rest on an argument in parts/solid.stet, whose arithmetic is tested. A crease or a narrow gap is where a ball two walls wide can't touch the surface |

@@ -121,8 +121,42 @@ fn checked_outline(drawn: [Point]) -> List<Point> fails BadOpening {
   points = without_repeats(drawn)
   if points.size < 3 { fail :no_area }
   if crosses_itself(points) { fail :crosses_itself }
-  if signed_area(points).abs() < min_area { fail :no_area }
+  if signed_area(points).abs() < min_area or is_on_a_line(points) { fail :no_area }
   points
+}
+
+// Whether some straight line passes all the points, to within `sameness` of their length.
+fn is_on_a_line(points: [Point]) -> Bool {
+  start = farthest_from(points[0], points)
+  chord = farthest_from(start, points) - start
+  level = points.map(point => {
+    vec2(chord.dot(point - start), chord.cross(point - start)) / chord.length_squared()
+  })
+
+  // The best line can slope a little from the chord. The points' spread about it falls and then
+  // rises with that slope, so it can be searched by thirds.
+  var low = -2.0 * sameness, high = 2.0 * sameness
+  for _ in 0..40 {
+    (first, second) = ((2.0 * low + high) / 3.0, (low + 2.0 * high) / 3.0)
+    if spread_at(first, level) < spread_at(second, level) { high = second } else { low = first }
+  }
+
+  spread_at(low, level) <= 2.0 * sameness
+}
+
+fn farthest_from(start: Point, points: [Point]) -> Point {
+  points.max_by(point => (point - start).length_squared()) else panic("an outline has points")
+}
+
+// Returns the height of the narrowest strip of that slope that holds the points.
+fn spread_at(slope: F64, points: [Point]) -> F64 {
+  var low = F64.infinity(), high = -F64.infinity()
+  for point in points {
+    height = point.y - slope * point.x
+    (low, high) = (min(low, height), max(high, height))
+  }
+
+  high - low
 }
 
 // Drops each point that repeats the one before it, and any last ones that only close the outline.
