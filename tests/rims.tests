@@ -1,7 +1,7 @@
 // Compares `rim_at` with the model, with every kind of setting at work at once.
 
 import vectors { vec2 }
-import ../shells { Growth, Opening, Recipe, Rhythm, Ribs, Spines, Spurts }
+import ../shells { Growth, Opening, Point, Recipe, Rhythm, Ribs, Spines, Spurts, Vector }
 import ./helpers { rectangle }
 import ./model/rims { rims_of }
 
@@ -110,4 +110,56 @@ test "no point of a rim moves backward, even at the pillar in a spurt" {
       expect other.all(point => (point - rim[0]).dot(forward) > 0.0)
     }
   }
+}
+
+fn horn(width: F64) -> Recipe {
+  Recipe {
+    opening: Opening.ellipse(width, width),
+    growth: Growth { advance: 1.0, widening: 1.1, turn: 5.0 },
+    spurts: Spurts { rhythm: Rhythm { period: 30, start: 25 }, pace: 10.0 },
+  }
+}
+
+// Returns a round opening's rim in the drawing's units. Its top and bottom are never pressed.
+fn as_drawn(recipe: Recipe, step: Size) -> List<Point> {
+  rim = recipe.rim_at(step)
+  middle = rim[24].mix(rim[72], 0.5)
+  outward = rim[0] - middle
+  rim.map(point => {
+    vec2((point - middle).dot(outward) / outward.length(), point.y - middle.y)
+      * (recipe.opening.points[0].x / outward.length())
+  })
+}
+
+fn is_whole(recipe: Recipe, step: Size) -> Bool {
+  rim = as_drawn(recipe, step)
+  every i in 0..rim.size { (rim[i] - recipe.opening.points[i]).length() < 1e-9 }
+}
+
+// Returns how far a point is in front of a counterclockwise rim.
+fn lead_over(rim: [Vector], point: Vector) -> F64 {
+  var facing = Vector.zero()
+  for i in 2..rim.size { facing += (rim[i - 1] - rim[0]).cross(rim[i] - rim[0]) }
+  (point - rim[0]).dot(facing) / facing.length()
+}
+
+test "a horn that's well clear of moving backward is round, before its spurts and in them" {
+  expect is_whole(horn(10.0), each(0..=60))
+  expect horn(10.0).rim_at(0)[48].x.is_near(-5.0, 1e-9)
+}
+
+test "a wider horn is pressed only in its spurts, and never moves backward" {
+  (wide, step) = (horn(18.0), each(0..=60))
+  expect is_whole(wide, step) == (step != 25 and step != 55)
+  expect -7.15 <= as_drawn(wide, 25)[48].x <= -6.42
+  expect step == 0 or wide.rim_at(step).all(point => lead_over(wide.rim_at(step - 1), point) > 0.0)
+}
+
+test "a clam that widens quickly is round" {
+  clam = Recipe {
+    opening: Opening.ellipse(2.0, 2.0),
+    growth: Growth.coil(16, widening: 10_000.0, radius: 1.5),
+  }
+
+  expect is_whole(clam, each(0..=16)) and clam.rim_at(0)[48].x.is_near(-1.0, 1e-9)
 }
