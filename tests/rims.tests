@@ -136,12 +136,16 @@ fn is_whole(recipe: Recipe, step: Size) -> Bool {
   every i in 0..rim.size { (rim[i] - recipe.opening.points[i]).length() < 1e-9 }
 }
 
-// Returns how far a point is in front of a counterclockwise rim.
-fn lead_over(rim: [Vector], point: Vector) -> F64 {
+data Plane { point: Vector, facing: Vector }
+
+// The rim runs counterclockwise.
+fn plane_of(rim: [Vector]) -> Plane {
   var facing = Vector.zero()
   for i in 2..rim.size { facing += (rim[i - 1] - rim[0]).cross(rim[i] - rim[0]) }
-  (point - rim[0]).dot(facing) / facing.length()
+  Plane { point: rim[0], facing: facing / facing.length() }
 }
+
+fn Plane.lead_of(self, point: Vector) -> F64 { (point - @point).dot(@facing) }
 
 test "a horn that's well clear of moving backward is round, before its spurts and in them" {
   expect is_whole(horn(10.0), each(0..=60))
@@ -152,7 +156,8 @@ test "a wider horn is pressed only in its spurts, and never moves backward" {
   (wide, step) = (horn(18.0), each(0..=60))
   expect is_whole(wide, step) == (step != 25 and step != 55)
   expect -7.15 <= as_drawn(wide, 25)[48].x <= -6.42
-  expect step == 0 or wide.rim_at(step).all(point => lead_over(wide.rim_at(step - 1), point) > 0.0)
+  behind = plane_of(wide.rim_at(step))
+  expect wide.rim_at(step + 1).all(point => behind.lead_of(point) > 0.0)
 }
 
 test "a clam that widens quickly is round" {
@@ -162,4 +167,48 @@ test "a clam that widens quickly is round" {
   }
 
   expect is_whole(clam, each(0..=16)) and clam.rim_at(0)[48].x.is_near(-1.0, 1e-9)
+}
+
+// A wide slot that reaches past its pivot. Its first point is under its middle.
+fn slot(growth: Growth, spurts: Spurts?) -> Recipe {
+  reach = 1.1 * growth.advance / growth.turn.to_radians()
+  corners = [(0.0, -0.1), (1.0, -0.1), (1.0, 0.1), (-1.0, 0.1), (-1.0, -0.1)]
+  opening = Opening.polygon(corners.map(((x, y)) => vec2(x, y) * reach), 400)
+  Recipe { opening, growth, spurts }
+}
+
+// Returns where the slot's floor would be at `x` if nothing were pressed, going by its outer half.
+fn unpressed(slot: Recipe, rim: [Vector], x: F64) -> Vector {
+  rim[0].mix(rim[1], x / slot.opening.points[1].x)
+}
+
+// This knows nothing of the pillar. It only asks whether a point would pass the rim before.
+test "a point stays as drawn unless it would nearly move backward, and none does" (
+  path: Path,
+  spurts: (Beats, Notch)?,
+) {
+  growth = Growth {
+    advance: 0.1 + 0.3 * F64(path.advance),
+    widening: [1.0, 1.01, 1.1, 1.5, 2.0][path.widening],
+    turn: [0.1, 2.0, 9.0, 15.0, 22.5][path.turn],
+    drop: 0.1 * F64(path.drop),
+  }
+
+  recipe = slot(growth, spurts.map(((beats, pace)) => {
+    Spurts { rhythm: rhythm_of(beats), pace: 1.0 + 0.75 * F64(pace) }
+  }))
+
+  for step in 0..=8 {
+    // Step 0 counts as an ordinary step.
+    (mover, last) = if step == 0 { (slot(growth, none), 1) } else { (recipe, step) }
+    (back, front, rim) = (mover.rim_at(last - 1), mover.rim_at(last), recipe.rim_at(step))
+    (behind, ahead) = (plane_of(back), plane_of(front))
+    for i, point in recipe.opening.points {
+      expect behind.lead_of(front[i]) > 0.0 and ahead.lead_of(back[i]) < 0.0
+      if behind.lead_of(unpressed(recipe, front, point.x / 0.899_999)) > 0.0 {
+        miss = (rim[i] - unpressed(recipe, rim, point.x)).xz().length()
+        expect miss < 1e-6 * (rim[1] - rim[0]).length()
+      }
+    }
+  }
 }
