@@ -20,16 +20,23 @@
 10. Making a solid never changes the shell, and the same recipe, age and settings always give the same
     solid, however far the shell has grown since.
 11. A cord of the width that I asked for fits all along the hole.
-12. A solid that I ask for without a hole is exactly as it was before there were holes.
+12. A solid that I ask for without a hole is exactly as it was before there were holes, unless its
+    opening was then pressed flat where rule 13 keeps it as drawn.
+13. My opening keeps its drawn shape, except where it would move backward, or nearly. No rim moves
+    backward.
+14. The seven specimens keep their rims, surfaces and colors.
 
 ## Other rules
 - Ages are whole steps. Part of a step would need vertices that later move.
 - Age and detail have no limit, so a huge one runs out of time or memory, and a `detail` near the
   largest Int panics.
 - The growing mesh is one unwelded sheet. Only a solid has a thickness, and is watertight.
-- The part of an opening that reaches past the point that it turns about is pressed flat just short of
-  that point, and becomes the pillar. Two sides that are pressed together make a fin of two sheets back
-  to back, which can flicker if their colors differ.
+- A point of the opening stays as drawn if it reaches under nine tenths of the way to where it would
+  move backward in that step. Step 0 counts as an ordinary step, even in a spurt.
+- What reaches farther is pressed flat, and becomes the pillar. It's pressed to those nine tenths, or if
+  that's farther in, to 95% of the way to the point that it turns about, divided by what the longest
+  step widens by. Two sides that are pressed together make a fin of two sheets back to back, which can
+  flicker if their colors differ.
 - The opening always stands upright, and turns about the vertical. It never shrinks overall, and a
   step turns it by at most 90 degrees, even in a spurt.
 - A point that repeats the one before it, or closes the drawing, is ignored, even if it's off by up to

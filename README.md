@@ -147,6 +147,10 @@ A `Rhythm` beats for `lasts` steps in every `period`. A place or a width on the 
 the way around it, from the first point that you drew. Lengths are in the drawing's units, and grow
 as the opening does. The comments in parts/ describe each field.
 
+On the inside of a tight turn, part of the opening would move backward, so it's pressed flat into a
+pillar. A point stays as drawn if it reaches under nine tenths of the way to where that would happen in
+its step.
+
 A drawing that crosses or touches itself, or has no area, fails with `BadOpening`. One that lies within
 a ten-billionth of its size of a straight line counts as having no area. A `rounded` drawing also fails
 if its rounded curve would, as when the curve of a thin L crosses itself.
@@ -225,6 +229,7 @@ walls and holes use the same library to find nearest points.
 | What | How it's tested |
 |-|-|
 | The path, twist, pillar, ribs, spines and spurts are where the recipe says | `rim_at` against a model that walks the path in small moves, on generated recipes |
+| No rim moves backward, and a point stays as drawn unless it nearly would | Each point against the plane of the rim before, on generated growths and spurts |
 | No new face lies inside an older turn or flat on its surface, and nothing else is trimmed | Three sample points in each face, judged by solid angles, on generated and chosen shells and on every 23rd ring of each adult specimen. So a sliver could be missed. Against a straight tube and a fin, trimming is also checked by exact areas |
 | Each face, whole or cut, faces outward, has the normals and colors of the untrimmed surface, and covers no other piece | Against a model, on the same generated shells and specimens. It reads each ring's colors from a straight tube that the package grows |
 | A left-handed shell's surface is the mirror image of the right-handed one's. Where it's cut, the pieces may differ | Each step's area, direction and middle, on generated shells, and face by face on a horn |
@@ -235,7 +240,7 @@ walls and holes use the same library to find nearest points.
 | A solid's wall is within its limits, pockets and lids are right, and so are its volume, normals, colors and steps | Seven points in every third face of generated solids, and in every 101st of the large ones, and by examples. Between those points the limits of half a wall and a whole one rest on an argument in parts/solid.stet, whose arithmetic is tested. A crease or a narrow gap is where a ball two walls wide can't touch the surface |
 | A cord fits the hole, its side is within its limit, no thin part is left, and the rest keeps its shape | Every face near the hole against the undrilled solid, on generated holes and one in each adult specimen, and by examples. A new vertex needs a ball a wall wide within a tenth of a wall of it. Necks aren't judged in a crease, nor the side on a rounded edge. That the cord fits any other hole rests on an argument in parts/drill.tests, whose arithmetic is tested |
 | Which holes can't be made, and why | By examples, on each side of the limits |
-| A solid with no hole is as it was before there were holes | Checksums of the tube's solids and the snail's |
+| The specimens don't change, and nor does a solid with no hole | Checksums of each adult's mesh, and of the tube's solids and the snail's |
 | The PLY text and the STL bytes | One example each. No other program has read them, and nothing has been printed |
 
 The demo and its pictures have no test.

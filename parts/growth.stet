@@ -61,11 +61,22 @@ internal fn Growth.frame_at(self, time: F64) -> Frame {
   }
 }
 
-// Returns the least x at which a point of the opening still moves forward, in steps that each last
-// up to `pace`. That's just short of the point that it turns about.
-internal fn Growth.inner_limit(self, pace: F64) -> F64 {
+// Returns the x at which the opening is pressed flat, so that it all moves forward in a step that
+// lasts `pace`. No step of the shell lasts longer than `fastest`.
+internal fn Growth.inner_limit(self, pace: F64, fastest: F64) -> F64 {
   if @turn == 0.0 { return -F64.infinity() }
-  -0.95 * @advance / @turn.to_radians() / @widening.pow(pace)
+
+  // This is safe in every step, so a shell that widens slowly has an even pillar through its
+  // spurts.
+  steady = -0.95 * @advance / @turn.to_radians() / @widening.pow(fastest)
+  min(steady, 0.9 * @standstill(pace))
+}
+
+// Returns the x of a point that a step leaves in the plane of the rim before. Any farther in, and
+// it would move backward.
+fn Growth.standstill(self, pace: F64) -> F64 {
+  gain = level_path(@widening.ln(), @turn.to_radians(), pace).x / @widening.pow(pace)
+  -@advance * gain / direction(@turn * pace).y
 }
 
 internal fn Growth.twisted(self, point: Point, time: F64) -> Point {

@@ -42,8 +42,8 @@ pub fn Recipe.rim_at(self, step: Size) -> List<Vector> fails CannotGrow {
     every point in result { is_within(point, 1e30) }
   }
 
-  pace = @spurts?.pace else 1.0
-  if @growth.turn * pace > max_turn { fail :turns_too_fast }
+  fastest = @spurts?.pace else 1.0
+  if @growth.turn * fastest > max_turn { fail :turns_too_fast }
 
   time = @time_at(step)
   frame = @growth.frame_at(time)
@@ -51,7 +51,7 @@ pub fn Recipe.rim_at(self, step: Size) -> List<Vector> fails CannotGrow {
   var outline = @opening.points.map(point => point * scale)
   for spines in @spines { spines.push_out(@opening, step, edit outline) }
 
-  inner_limit = @growth.inner_limit(pace)
+  inner_limit = @growth.inner_limit(@spurts?.pace_at(step) else 1.0, fastest)
   rim = outline.map(drawn => {
     point = @growth.twisted(drawn, time)
     frame.place(vec2(max(point.x, inner_limit), point.y))

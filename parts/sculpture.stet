@@ -39,6 +39,11 @@ internal fn Spurts.time_gained(self, step: Size) -> F64 {
   F64(@rhythm.active_through(step) - @rhythm.active_through(0)) * (@pace - 1.0)
 }
 
+// Returns how many steps' worth of growing this one step does.
+internal fn Spurts.pace_at(self, step: Size) -> F64 {
+  if step > 0 and @rhythm.phase(step) is not none { @pace } else { 1.0 }
+}
+
 // Moves the points of `outline`, which are the opening's, to where this step has them.
 internal fn Spines.push_out(self, opening: Opening, step: Size, edit outline: [Point]) {
   swell = @rhythm.swell(step)

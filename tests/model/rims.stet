@@ -12,17 +12,19 @@ pub fn rims_of(recipe: Recipe, last: Size) -> List<Rim> {
   fastest = recipe.spurts?.pace else 1.0
   var rims = List<Rim>(), time = 0.0, center = Vector.zero()
   for step in 0..=last {
+    is_hurried = recipe.spurts is some(spurts) and beat_at(spurts.rhythm, step) is not none
+    duration = if step > 0 and is_hurried { fastest } else { 1.0 }
     if step > 0 {
-      is_hurried = recipe.spurts is some(spurts) and beat_at(spurts.rhythm, step) is not none
-      duration = if is_hurried { fastest } else { 1.0 }
       center += travel(growth, time, duration)
       time += duration
     }
 
     heading = (growth.turn * time).to_radians()
+    pillar = pillar_of(growth, duration, fastest)
     rims.push(outline_at(recipe, step).map(drawn => {
-      point = pressed(growth, fastest, turned(drawn, growth.twist * time))
-      offset = vec3(point.x * heading.cos(), point.y, point.x * heading.sin())
+      point = turned(drawn, growth.twist * time)
+      x = max(point.x, -pillar)
+      offset = vec3(x * heading.cos(), point.y, x * heading.sin())
       handed(growth, center + offset * growth.widening.pow(time))
     }))
   }
@@ -79,11 +81,17 @@ fn velocity(growth: Growth, time: F64) -> Vector {
   vec3(level.x, -growth.drop, level.y) * growth.widening.pow(time)
 }
 
-// The pillar is at 95% of the way to the pivot, less what the longest step widens by.
-fn pressed(growth: Growth, fastest: F64, point: Point) -> Point {
-  if growth.turn == 0.0 { return point }
+// Returns how far in the pillar is. That's nine tenths of the way to where a point would move
+// backward in this step, or if it's farther, 95% of the way to the pivot, less what the longest
+// step widens by.
+fn pillar_of(growth: Growth, duration: F64, fastest: F64) -> F64 {
+  if growth.turn == 0.0 { return F64.infinity() }
+
+  // The first rim is where z is 0, and turning takes a point back by this much for each unit.
+  setback = (growth.turn * duration).to_radians().sin() * growth.widening.pow(duration)
+  to_backward = travel(growth, 0.0, duration).z / setback
   to_pivot = growth.advance / growth.turn.to_radians()
-  vec2(max(point.x, -0.95 * to_pivot / growth.widening.pow(fastest)), point.y)
+  max(0.9 * to_backward, 0.95 * to_pivot / growth.widening.pow(fastest))
 }
 
 fn turned(point: Point, degrees: F64) -> Point {
