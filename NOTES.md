@@ -60,8 +60,9 @@
 - A solid's surface is the mesh for its age, scaled so that the longest side of its box plus one wall
   is the size, and centered on the origin.
 - A solid holds every point within half a wall of that surface, and reaches at most six tenths of a
-  wall from it, or a whole wall in a crease or a narrow gap. A hollow with no way out is filled, and
-  any way out keeps it empty, however narrow.
+  wall from it, or a whole wall in a crease or a narrow gap.
+- A hollow with no way out is filled. A way out that's over two walls wide, between the shell's surfaces,
+  always keeps it empty. A narrower one may be closed, and all behind it filled.
 - Growing leaves out each face that's under a ten-billionth of the shell's size wide, which can be a
   whole ring. A shell whose mesh is then empty or in pieces has its solid refused, with or without a hole.
 - A filled solid also holds the space that the rim has swept, and reaches as far beyond that.

@@ -75,8 +75,9 @@ solid, and saves snail-solid.stl and snail-solid.png.
 - **Wall,** from a hundredth to a quarter of the size. The solid holds all that's within half a wall of
   that surface, and reaches at most six tenths of a wall from it, or a whole wall in a crease or a
   narrow gap. So a plain wall comes out about a tenth thicker than you asked for, and never thinner.
-- **Hollow** leaves empty each hollow that leads out, however narrow the way is, and fills the others.
-  **Filled** also holds all the space that the rim has swept, so the opening has a flat lid.
+- **Hollow** leaves a hollow empty if it has a way out that's over two walls wide, between the shell's
+  surfaces. A narrower way may be closed, and then all behind it is filled, as a hollow with no way out is.
+- **Filled** also holds all the space that the rim has swept, so the opening has a flat lid.
 - The mesh is closed and in one piece. A vertex has the color of the nearest point of the surface, and
   a face has the step that laid the point nearest to one of its corners.
 
@@ -238,6 +239,7 @@ walls and holes use the same library to find nearest points.
 | A recipe is either refused or gives finite positions and unit normals | Generated settings from the whole of each type's range, and openings of extreme sizes |
 | A solid is closed and in one piece, and its faces point outward, have an area and don't cross | Every edge and face, on generated shells. Also as read back from STL, on wild shells, each adult specimen and two solids with the thinnest wall |
 | A solid's wall is within its limits, pockets and lids are right, and so are its volume, normals, colors and steps | Seven points in every third face of generated solids, and in every 101st of the large ones, and by examples. Between those points the limits of half a wall and a whole one rest on an argument in parts/solid.stet, whose arithmetic is tested. A crease or a narrow gap is where a ball two walls wide can't touch the surface |
+| A way out that's over two walls wide keeps its hollow empty | A necked tube, and generated tunnels in any direction. For any other, it rests on an argument in parts/solid.tests, whose arithmetic is tested |
 | A cord fits the hole, its side is within its limit, no thin part is left, and the rest keeps its shape | Every face near the hole against the undrilled solid, on generated holes and one in each adult specimen, and by examples. A new vertex needs a ball a wall wide within a tenth of a wall of it. Necks aren't judged in a crease, nor the side on a rounded edge. That the cord fits any other hole rests on an argument in parts/drill.tests, whose arithmetic is tested |
 | Which holes can't be made, and why | By examples, on each side of the limits |
 | The specimens don't change, and nor does a solid with no hole | Checksums of each adult's mesh, and of the tube's solids and the snail's |

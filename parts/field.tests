@@ -1,4 +1,6 @@
 import vectors { vec3 }
+import ./core { reach }
+import ./lattice { spacing }
 
 // A hollow ball whose wall is from 1 to 2 from the origin, with a hole drilled down from its top.
 fn drilled_ball(point: Vector, hole: F64) -> F64 {
@@ -17,6 +19,27 @@ test "a hollow that leads out stays empty" {
   field.lattice.each_node(node => {
     expect field.holds(node) == (drilled_ball(node.position(), 0.1) < 0.0)
   })
+}
+
+type Tenths = Int where -9 <= it <= 9
+
+fn vector_of(tenths: [Tenths; 3]) -> Vector {
+  vec3(F64(tenths[0]), F64(tenths[1]), F64(tenths[2])) / 10
+}
+
+// The way out is as tight as it can be, since there's shell all around it for three walls' length.
+test "a way out that's two walls wide keeps its hollow empty, wherever it lies" (
+  place: [Tenths; 3],
+  heading: [Tenths; 3],
+) {
+  (middle, outward) = (vector_of(place) * spacing, vector_of(heading).normalize() else return)
+  field = Field(vec3(6.0, 6.0, 6.0), point => {
+    offset = point - middle
+    off_the_way = (offset - outward * max(0.0, offset.dot(outward))).length()
+    max(max(2.0 - offset.length(), offset.length() - 5.0), 1.0 - off_the_way) - reach
+  })
+
+  expect not field.holds(Node.near(middle))
 }
 
 test "the flood gets all the way around a shape that fills its extent" {

@@ -11,3 +11,11 @@ test "no point of a face can be under half a wall from the surface, or over a wh
   expect ((reach - error).powi(2) - radius.powi(2)).sqrt() > 0.5
   expect reach + error <= 0.6 and reach + error + radius <= 1.0
 }
+
+// Each point along the middle of a way out is a wall from the surface. The nodes that are nearest
+// to those points are neighbors in turn, so the flood can follow them if none is in the solid.
+test "the flood can follow any way out that's over two walls wide" {
+  corners = tetrahedra[each(0..6)].map(corner => links[corner].position())
+  middle = (corners[0] + corners[1] + corners[2] + corners[3]) / 4
+  expect 1.0 - (corners[each(0..4)] - middle).length() > reach
+}

@@ -67,6 +67,18 @@ test "the hollow behind a neck is filled just if the wall seals the neck" {
   expect not holds(solid.mesh, vec3(0.0, 0.0, 15.0))
 }
 
+test "a neck that's just over two walls wide keeps its hollow empty" {
+  set_time_limit(300s)
+  recipe = Recipe {
+    opening: Opening.ellipse(10.0, 10.0),
+    growth: Growth { advance: 1.0, turn: each(0.0, 0.1, 0.3, 0.5, 0.7) },
+    ribs: [Ribs { rhythm: Rhythm { period: 100, lasts: 9, start: 11 }, height: -0.79 }],
+  }
+
+  solid = grown(recipe, 35).solid_at(35, size: 41.0, wall: 1.0)
+  expect not holds(solid.mesh, vec3(0.0, 0.0, -10.0)) and solid.volume < 1300.0
+}
+
 test "a solid has the colors and the steps of the surface, inside and out" {
   set_time_limit(120s)
   (white, black) = (Color.hex(0xffffff), Color.hex(0))
