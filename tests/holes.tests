@@ -205,3 +205,35 @@ test "the judge sees a hole that's narrower or wider than it should be" {
   undrilled = grown(tube(), 11).solid_at(11, 17.0, 1.0, :filled)
   expect hole_fault_of(asked, 1.0, undrilled.mesh, short_tube(:filled, made).mesh) == fault
 }
+
+// A filled ring of wire, whose tip comes around to its lid a little before age 100.
+fn ring(wire: F64, age: Size, size: F64, wall: F64, drilled: Hole?) -> Solid {
+  growth = Growth.coil(100, widening: 1.0, radius: 10.0)
+  grown(Recipe { opening: Opening.ellipse(wire, wire), growth }, age)
+    .solid_at(age, size, wall, :filled, drilled)
+}
+
+const far_side_cut = hole(4.0, (-25.0, 0.0, 0.0), (-5.0, 0.0, 0.0))
+
+test "a hole is refused if it leaves a ring's halves hanging by a thin joint" {
+  set_time_limit(120s)
+  expect ring(1.0, 98, each(27.0, 29.0, 30.0), 0.8, far_side_cut) fails :hole_leaves_thin_part
+}
+
+test "a ring with a thin joint is still made without a hole" {
+  solid = ring(1.0, 98, 30.0, 0.8, none)
+  expect solid.mesh.faces.size == 88_696 and solid.volume.round_to(3) == 348.743
+}
+
+test "a hole may cut a ring whose joint is wide" {
+  set_time_limit(120s)
+  expect 334.0 <= ring(1.0, 99, 30.0, 0.8, far_side_cut).volume <= 336.0
+}
+
+test "a thin joint is a reason to refuse a hole only if something would hang by it" {
+  set_time_limit(120s)
+  cut = hole(7.5, (-21.0, 0.0, 0.0), (-5.0, 0.0, 0.0))
+  expect ring(4.0, 95, 30.0, 1.1, cut) fails :hole_leaves_thin_part
+  pierced = ring(4.0, 95, 30.0, 1.1, hole(2.0, (-12.0, -10.0, 0.0), (-12.0, 10.0, 0.0)))
+  expect 2072.0 <= pierced.volume <= 2076.0
+}
