@@ -1,6 +1,7 @@
 // Tries the rules on generated recipes. The small ones use round numbers, so that surfaces often
 // touch exactly, and the wild ones use any numbers that the types allow.
 
+import math { tau }
 import vectors { vec2, vec3 }
 import ../shells {
   AtLeastOne, Color, Fill, Finite, Gland, Growth, Hole, Mesh, Opening, Pigment, Point, Positive,
@@ -9,7 +10,9 @@ import ../shells {
 import ./helpers { rectangle }
 import ./model/closed { flaw_of }
 import ./model/holes { hole_fault_of }
+import ./model/joints { has_hanging_part }
 import ./model/looks { looks_of }
+import ./model/rims { tip_of }
 import ./model/stl { read_stl }
 import ./model/triangles { area_vector, corners_of }
 import ./model/trimming { judge }
@@ -297,6 +300,34 @@ test "a hole in a small shell can't be made, or is clear and leaves the rest as 
   hole = aim.hole_in(undrilled, plain.size, plain.wall)
   expect_good_hole(Order { ..plain, hole }, undrilled) catch :hole_leaves_thin_part
     | :hole_cuts_apart {}
+}
+
+// How far a ring's tip stops short of its opening, in twentieths of a wall.
+type Shortfall = Int where -4 <= it <= 24
+
+// A random hole seldom cuts a loop, so this one cuts the far side of a ring that nearly closes.
+test "a ring that's cut open is refused, or has no part that hangs by a thin joint" (
+  outline: Outline,
+  wire: Notch,
+  drop: Notch,
+  shortfall: Shortfall,
+  fill: Fill,
+) {
+  set_time_limit(300s)
+  opening = Opening.polygon(outline.corners().map(p => p * (0.02 + 0.05 * F64(wire))), 3)
+
+  // The ring's radius is 5, and its solid has about the same scale.
+  gap = 0.05 * F64(shortfall) + tip_of(Recipe { opening, growth: Growth { advance: 1.0 } }).length()
+  advance = (5.0 * tau - gap) / 24.0
+  growth = Growth { advance, turn: (advance / 5.0).to_degrees(), drop: 0.004 * F64(drop) }
+  hole = Hole { from: vec3(-8.0, 0.0, 0.0), to: vec3(-3.0, 0.0, 0.0), width: 2.5 }
+  order = Order { recipe: Recipe { opening, growth }, age: 24, size: 11.4, wall: 1.0, fill, hole }
+  solid: Solid? = solid_for(order) catch :hole_leaves_thin_part | :hole_cuts_apart { none }
+  if solid is some(made) {
+    expect not has_hanging_part(made.mesh, order.wall, pitch: 0.05)
+  }
+
+  if shortfall <= 0 and drop == 0 { expect solid is not none }
 }
 
 test "a hole that comes out in a crease leaves no thin spur there" {

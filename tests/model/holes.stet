@@ -4,6 +4,7 @@
 import shells { Hole, Mesh, Vector }
 import vectors { vec3 }
 import ./closed { holds }
+import ./joints { has_hanging_part }
 import ./sheets { Sheet, sheet_of }
 import ./triangles { Triangle, area_vector, corners_of, distance_to, samples_of }
 
@@ -14,6 +15,7 @@ pub type HoleFault =
   | changed_far_away
   | no_ball_fits
   | thin_neck
+  | hanging_part
 
 // Lengths are in walls from here on.
 pub fn hole_fault_of(given: Hole, wall: F64, undrilled: Mesh, drilled: Mesh) -> HoleFault? {
@@ -43,7 +45,7 @@ pub fn hole_fault_of(given: Hole, wall: F64, undrilled: Mesh, drilled: Mesh) -> 
     }
   }
 
-  none
+  if has_hanging_part(drilled, wall) { :hanging_part } else { none }
 }
 
 fn triangles_of(mesh: Mesh, wall: F64) -> List<Triangle> {
