@@ -3,8 +3,7 @@
 // A solid is made of balls whose radius is `reach`. Near the hole, it keeps just those that fit in
 // the undrilled solid and are clear of the hole. Lengths are in walls.
 
-import extra/space
-import extra/space/bvh
+import ./cloud { Cloud }
 import ./core { Core, height_over, horizon, reach }
 import ./field { Field }
 import ./hole { Hole }
@@ -34,9 +33,6 @@ internal type Drill { hole: Hole, core: read Core, blank: Blank, edge_centers: C
 
 // The undrilled solid.
 type Blank { field: read Field, skin: Cloud }
-
-// Some points, with a tree to find the nearest by.
-type Cloud { points: List<Vector>, tree: bvh.Tree }
 
 // The field and the skin are those of the undrilled solid.
 internal fn Drill.new(hole: Hole, core: Core, field: Field, skin: Skin) -> Drill {
@@ -124,12 +120,4 @@ fn Blank.settle(self, start: Vector, hole: Hole) -> Vector? {
   }
 
   none
-}
-
-fn Cloud.new(take points: List<Vector>) -> Cloud {
-  Cloud { tree: bvh.new(points.map(point => space.Bounds.from_points([point]))), points }
-}
-
-fn Cloud.nearest_within(self, point: Vector, limit: F64) -> Vector? {
-  @tree.nearest(point, limit, i => @points[i])?.point
 }
