@@ -1,10 +1,7 @@
 # Notes
 
 ## Open questions
-- Should a hole that would leave thin metal be refused, or have that metal cut away? Rule 9 doesn't let
-  it stay. Here a thin edge is rounded off, but a thin floor, skin or bridge gets the hole refused, even
-  though the ticket gives a round bottom to any hole that stops in the metal. Cutting it away would turn
-  a peg's hole into a through hole, or a hole by the lip into a notch that holds no cord.
+None.
 
 ## Rules that must always hold
 1. Growing further never changes a vertex, a color or a face that's already there.
@@ -25,6 +22,7 @@
 13. My opening keeps its drawn shape, except where it would move backward, or nearly. No rim moves
     backward.
 14. The seven specimens keep their rims, surfaces and colors.
+15. No part of a drilled solid hangs by a joint that's thinner than the wall.
 
 ## Other rules
 - Ages are whole steps. Part of a step would need vertices that later move.
@@ -80,7 +78,11 @@
   stays empty. Its edges are rounded off, and more than a wall from it the solid is as it was.
 - The volume is that of the drilled solid. A hole's side has normals, colors and steps like the rest.
 - A hole is refused with a reason if it misses the solid, has no way out, leaves the solid in pieces or
-  leaves none of it, or would leave a part thinner than the wall.
+  leaves none of it, or would leave a part thinner than the wall. A thin floor, skin or bridge is never
+  cut away instead, since that could leave a notch that holds no cord.
+- A hole is refused as leaving a thin part if some part would then hang only by joints that a ball a
+  wall wide can't pass through, even if it hung so before. A joint within a tenth of a wall of that may
+  go either way. A thin joint that nothing hangs by is no reason to refuse.
 - A hole needs 1.125 walls of metal between it and any surface that faces straight away from it, since
   its side may take a tenth. So one that only dents a hollow solid's wall is refused.
 - A hole is also refused as leaving a thin part if rounding its edge would move the surface by over a

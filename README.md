@@ -131,8 +131,12 @@ A hole that can't be made fails with `CannotMakeSolid` too:
 | `hole_cuts_apart` | Would leave the solid in pieces, or leave none of it |
 | `hole_leaves_thin_part` | Would leave a floor, a skin or a bridge that's thinner than the wall, or an edge that can't be rounded off within a wall. Leave 1.2 walls of metal beside and below it, go right through any wall or rib that it touches, and keep within 65 degrees of straight in |
 
-At 30 mm with a 0.8 mm wall, a drilled specimen takes up to 3.5 s. At the thinnest wall, the snail with
-the widest hole takes 24 s and 1.6 GB.
+A hole also fails with `hole_leaves_thin_part` if some part would then hang only by joints that a ball a
+wall wide can't pass through, as when it cuts a ring whose ends barely touch. A joint within a tenth of
+a wall of that may go either way, and a thin one that nothing hangs by is no reason.
+
+At 30 mm with a 0.8 mm wall, a drilled specimen takes up to 5 s. At the thinnest wall, the snail with
+the widest hole takes 45 s and 1.9 GB.
 
 ## A recipe
 | Part | What it sets |
@@ -212,10 +216,11 @@ the ranges of settings are checked at run time, where they aren't proved.
 - A hole's width and ends are never the reason if they're in range, and never give a solid if they
   aren't. A solid with no hole is never refused for a reason that's about one.
 
-Nothing about a solid's shape is proved. Two things are checked on every call:
+Nothing about a solid's shape is proved. Three things are checked on every call:
 
-- It's in one piece. Any joint counts, however thin, so where two parts of a shell barely touch, a hole
-  can leave them hanging by less than a wall (see REVIEWS.md).
+- It's in one piece.
+- If it has a hole, a ball that's about a wall wide can roll between all the places in it where one
+  fits. Those are looked for by each node of a lattice that's 0.375 walls apart.
 - Just over a wall from a hole, its surface has moved by at most a twentieth of a wall. That's measured
   at seven points in each face.
 
@@ -241,6 +246,7 @@ walls and holes use the same library to find nearest points.
 | A solid's wall is within its limits, pockets and lids are right, and so are its volume, normals, colors and steps | Seven points in every third face of generated solids, and in every 101st of the large ones, and by examples. Between those points the limits of half a wall and a whole one rest on an argument in parts/solid.stet, whose arithmetic is tested. A crease or a narrow gap is where a ball two walls wide can't touch the surface |
 | A way out that's over two walls wide keeps its hollow empty | A necked tube, and generated tunnels in any direction. For any other, it rests on an argument in parts/solid.tests, whose arithmetic is tested |
 | A cord fits the hole, its side is within its limit, no thin part is left, and the rest keeps its shape | Every face near the hole against the undrilled solid, on generated holes and one in each adult specimen, and by examples. A new vertex needs a ball a wall wide within a tenth of a wall of it. Necks aren't judged in a crease, nor the side on a rounded edge. That the cord fits any other hole rests on an argument in parts/drill.tests, whose arithmetic is tested |
+| No part of a drilled solid hangs by a thin joint | A ball is moved through each of those solids on a grid, which is sure to see a joint under 0.7 walls wide, and under 0.8 in generated rings that are cut open. The package's own check is tried on joints 0.9 and 1.1 walls wide, in generated places and directions |
 | Which holes can't be made, and why | By examples, on each side of the limits |
 | The specimens don't change, and nor does a solid with no hole | Checksums of each adult's mesh, and of the tube's solids and the snail's |
 | The PLY text and the STL bytes | One example each. No other program has read them, and nothing has been printed |

@@ -66,13 +66,14 @@ internal fn Drill.leaves_feather_edge(self) -> Bool {
   false
 }
 
-// Returns the skin of the drilled solid.
-internal fn Drill.skin(self) -> Skin {
+// Returns the field and the skin of the drilled solid.
+internal fn Drill.finish(self) -> (Field, Skin) {
   field = @blank.field.intersection(point => {
     if @may_change(point) { @height_at(point) } else { -reach }
   })
 
-  Skin(field, point => @height_at(point))
+  skin = Skin(field, point => @height_at(point))
+  (field, skin)
 }
 
 // Returns the center of the ball that a point of the drilled skin is on.

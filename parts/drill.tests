@@ -18,7 +18,7 @@ fn drill_plate(hole: Hole) -> (List<Vector>, List<Vector>) {
   core = plate()
   field = Field(vec3(5.55, 5.55, 0.55), point => core.height_at(point))
   skin = Skin(field, point => core.height_at(point))
-  drilled = Drill(hole, core, field, skin).skin()
+  (_, drilled) = Drill(hole, core, field, skin).finish()
   (skin.points.map(point => point.position), drilled.points.map(point => point.position))
 }
 

@@ -10,6 +10,7 @@ import ./drill { Drill }
 import ./field { Field }
 import ./fringe
 import ./hole { Hole }
+import ./joints
 import ./lattice { Node }
 import ./lid { Lid }
 import ./mesh { Face, Mesh, Vertex }
@@ -106,9 +107,10 @@ fn drilled(hole: Hole, core: Core, field: Field, skin: Skin, wall: F64) -> Mesh
     fail :hole_leaves_thin_part
   }
 
-  drilled_skin = drill.skin()
+  (drilled_field, drilled_skin) = drill.finish()
   if not drilled_skin.is_one_piece() { fail :hole_cuts_apart }
   if not fringe.is_kept(hole, skin, drilled_skin) { fail :hole_leaves_thin_part }
+  if joints.has_hanging_part(drilled_field, drilled_skin) { fail :hole_leaves_thin_part }
   colored(drilled_skin, core, drill, wall)
 }
 
