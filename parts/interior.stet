@@ -38,6 +38,12 @@ spec fn holds(outer: Box, inner: Box) -> Bool {
 
 const run_length = 16
 
+// A piece that's near more slabs than this is worth halving.
+const crowd = 96
+
+// A piece of a triangle, a box around it, and the steps whose slabs may overlap it.
+type Region { piece: Piece, box: Box, steps: List<Size> }
+
 // What's left of a triangle. There are no pieces if it's all inside.
 internal type Trimmed = whole | pieces(List<Piece>)
 
@@ -122,10 +128,65 @@ fn Interior.trim_one(
   steps = nearby.filter(step => @slabs[step].may_overlap(corners, box, tolerance))
   if steps.is_empty() { return :whole }
 
-  var pieces: List<Piece> = [whole_piece()], covers = List<Triangle>()
-  for step in steps {
+  region = Region { piece: whole_piece(), box, steps }
+  if @halves_of(triangle, region, tolerance) is some(halves)
+      and @buries(triangle, plane, halves, tolerance, edit found) {
+    return :pieces([])
+  }
+
+  @trim_region(triangle, plane, region, tolerance, edit found)
+}
+
+// Whether nothing is left of the regions. Each cut runs right across the pieces that it meets, so a
+// triangle that's buried among hundreds of ribs would take thousands, where its halves take few.
+fn Interior.buries(
+  self,
+  triangle: Triangle,
+  plane: Plane,
+  take regions: List<Region>,
+  tolerance: F64,
+  edit found: List<Int>,
+) -> Bool {
+  while regions.pop() is some(region) {
+    if @halves_of(triangle, region, tolerance) is some(halves) {
+      regions.append(halves)
+    } else if @trim_region(triangle, plane, region, tolerance, edit found) != :pieces([]) {
+      return false
+    }
+  }
+
+  true
+}
+
+// Splits a region between the two slabs that are nearest to its middle. Returns none if it's near
+// few slabs, or a half would be near almost as many.
+fn Interior.halves_of(self, triangle: Triangle, region: Region, tolerance: F64) -> List<Region>? {
+  if region.steps.size <= crowd { return none }
+  middle = triangle.at(middle_of(region.piece))
+  nearest = try region.steps.min_by(step => @slabs[step].back.height_of(middle).abs())
+  halves = (try triangle.split(region.piece, @slabs[nearest].back, tolerance)).map(piece => {
+    corners = piece.map(weights => triangle.at(weights))
+    box = Box.from_points(corners).expand(tolerance)
+    steps = region.steps.filter(step => @slabs[step].may_overlap(corners, box, tolerance))
+    Region { piece, box, steps }
+  })
+
+  if halves.all(half => half.steps.size <= region.steps.size * 7 / 8) { halves } else { none }
+}
+
+// Returns what's left of a region. It's `whole` if all of the region is.
+fn Interior.trim_region(
+  self,
+  triangle: Triangle,
+  plane: Plane,
+  region: Region,
+  tolerance: F64,
+  edit found: List<Int>,
+) -> Trimmed {
+  var pieces: List<Piece> = [region.piece], covers = List<Triangle>()
+  for step in region.steps {
     slab = @slabs[step]
-    slab.tree.query_box(box, edit found)
+    slab.tree.query_box(region.box, edit found)
     for index in found {
       wall = slab.walls[index]
       if wall.is_flat_in(plane, tolerance) { covers.push(wall) }
@@ -139,8 +200,8 @@ fn Interior.trim_one(
   var kept = List<Piece>()
   for piece in pieces {
     middle = triangle.at(middle_of(piece))
-    if @encloses(middle - nudge, steps, tolerance, edit found) { continue }
-    if @encloses(middle + nudge, steps, tolerance, edit found) { continue }
+    if @encloses(middle - nudge, region.steps, tolerance, edit found) { continue }
+    if @encloses(middle + nudge, region.steps, tolerance, edit found) { continue }
     kept.push(piece)
   }
 
@@ -169,6 +230,9 @@ fn Interior.encloses(
 // Rims stand upright, so a line straight up from a point can only leave a slab through its walls.
 fn Slab.encloses(self, point: Vector, tolerance: F64, edit found: List<Int>) -> Bool {
   if not @box.contains_point(point) { return false }
+
+  // A thin, slanted slab takes up little of its box.
+  if @back.height_of(point) < -tolerance or @front.height_of(point) > tolerance { return false }
 
   // The margin is well under a nudge, so it can't take a point back through a wall.
   start = @off_ends(point, tolerance / 8.0)

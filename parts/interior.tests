@@ -1,15 +1,15 @@
 import math { tau }
 import vectors { Vec2, vec2 }
 
-fn square_tube() -> Interior {
-  tube([vec2(0.0, 0.0), vec2(2.0, 0.0), vec2(2.0, 2.0), vec2(0.0, 2.0)])
+fn square_tube(slabs: Int = 40) -> Interior {
+  tube([vec2(0.0, 0.0), vec2(2.0, 0.0), vec2(2.0, 2.0), vec2(0.0, 2.0)], slabs: slabs)
 }
 
 // A straight tube along z, from 0 to 40, which is then turned about the vertical.
-fn tube(rim: [Vec2<F64>], degrees: F64 = 0.0) -> Interior {
+fn tube(rim: [Vec2<F64>], degrees: F64 = 0.0, slabs: Int = 40) -> Interior {
   var interior = Interior()
-  for step in 0..40 {
-    (back, front) = (F64(step), F64(step + 1))
+  for step in 0..slabs {
+    (back, front) = (F64(40 * step) / F64(slabs), F64(40 * (step + 1)) / F64(slabs))
     var walls = List<Triangle>()
     for i, from in rim {
       to = rim[(i + 1) % rim.size]
@@ -85,7 +85,20 @@ test "a triangle loses exactly the area that's in or on the solid" (a: Spot, b: 
   whole = [triangle.a, triangle.b, triangle.c]
   between_sides = clipped(clipped(whole, point => point.x), point => 2.0 - point.x)
   inside = clipped(clipped(between_sides, point => point.y), point => 2.0 - point.y)
-  expect area_left(square_tube(), triangle).is_near(area_of(whole) - area_of(inside), 1e-6)
+  for slabs in [40, 5 * crowd] {
+    expect area_left(square_tube(slabs), triangle).is_near(area_of(whole) - area_of(inside), 1e-6)
+  }
+}
+
+test "a triangle that's buried among many slabs but for one corner keeps that corner" {
+  corners = [vec3(0.5, 1.0, 1.0), vec3(1.5, 1.0, 39.0), vec3(1.0, 1.0, 20.0)]
+  tip = each(0..3)
+  (a, b, c) = (corners[tip], corners[(tip + 1) % 3], corners[(tip + 2) % 3])
+  fine = square_tube(9 * crowd)
+  expect left_of(fine, Triangle { a: vec3(a.x, 1.99, a.z), b, c }) == :pieces([])
+
+  poking = Triangle { a: vec3(a.x, 2.01, a.z), b, c }
+  expect area_left(fine, poking).is_near(area_of([poking.a, b, c]) / 101.0.powi(2), 1e-9)
 }
 
 test "a triangle loses exactly the area that's on a fin" (a: Spot, b: Spot, c: Spot) {

@@ -68,6 +68,13 @@ internal fn Triangle.cut(
   }
 }
 
+// Returns the parts of a piece of this triangle on each side of a plane, if it has both.
+internal fn Triangle.split(self, piece: Piece, plane: Plane, tolerance: F64) -> [Piece; 2]? {
+  heights = @heights_over(plane)
+  if not straddles(piece, heights, tolerance) { return none }
+  [part_above(piece, heights, tolerance), part_above(piece, -heights, tolerance)]
+}
+
 internal fn Triangle.is_flat_in(self, plane: Plane, tolerance: F64) -> Bool {
   @heights_over(plane).max_abs_component() <= tolerance
 }
