@@ -176,12 +176,19 @@ tip, and a shell's age is the number of its latest step.
   welded to it, and the pieces of a cut face can meet in T-junctions.
 
 Growing takes about a microsecond a face: 80 ms for the snail, and a second and 400 MB for a million
-faces. Three things cost more than that, and nothing limits them, so bound an age or a `detail` that
-comes from a user:
+faces. Ribs often double that. These things cost more, and nothing limits them, so bound an age, a
+`detail` or the steps to a turn that come from a user:
 
 - A ring is cut against every older turn that it reaches. In a coil that neither widens nor drops,
   that's all of them, so time grows with the square of the turns or faster. With 48 points and about 50
   steps a turn, 8 turns take up to 0.4 s, and 32 take 1 to 12 s.
+- In a coil that widens, a ring reaches more of the last turn's rings the finer they are, so time grows
+  with the square of the steps to a turn. With 24 points, three turns of 5,000 steps take 3 to 5 s, and
+  of 10,000 take 19 s. Ribs of height 0.1 make that up to twice as long.
+- In such a coil, tall ribs can cross hundreds of older ones, which makes many more faces, at over 10
+  microseconds each. With ribs of height 0.4, those turns of 5,000 steps take 55 s for 3.5 million.
+- Where a turn lies flat on an older one, as in a coil that doesn't widen, time grows with the square
+  of `detail`. With 8,000 points, 50 steps take up to 35 s.
 - Past some 50,000 steps, time grows with the square of the age. 320,000 steps take at least 6 s.
 - Checking a drawing takes time in the square of its points, and 2 s for 40,000.
 
@@ -201,8 +208,8 @@ the ranges of settings are checked at run time, where they aren't proved.
   `rim_at` either refuses, or gives a point for each of the opening's, with no coordinate past 1e30
   and no NaN. Which recipes it refuses, and with what reason, is only tested.
 - However long the shell is, trimming's quick search finds each nearby old ring that checking them one
-  by one would, unless a ring's bounds hold a NaN. What counts as nearby, and the cutting that
-  follows, are only tested.
+  by one would, unless a ring's bounds hold a NaN. What counts as nearby, the search among
+  a ring's faces, and the cutting that follows, are only tested.
 - Spreading keeps a pigment's total over the rim's points. It evens out each point with its two
   neighbors, and a clean point between clean ones stays clean. Fading never adds any.
 - If a pigment has no waves, a step in which none of its glands is on a beat makes none of it, and with
@@ -237,6 +244,7 @@ walls and holes use the same library to find nearest points.
 | The path, twist, pillar, ribs, spines and spurts are where the recipe says | `rim_at` against a model that walks the path in small moves, on generated recipes |
 | No rim moves backward, and a point stays as drawn unless it nearly would | Each point against the plane of the rim before, on generated growths and spurts |
 | No new face lies inside an older turn or flat on its surface, and nothing else is trimmed | Three sample points in each face, judged by solid angles, on generated and chosen shells and on every 23rd ring of each adult specimen. So a sliver could be missed. Against a straight tube and a fin, trimming is also checked by exact areas |
+| Fine ribs take at most four times as long as none, and keep their surface | Timed on four coils of up to 5,000 steps a turn or 10,000 points, whose areas are recorded, and by the face on four random ones. The search among a fine rim's faces is compared with a plain one, on generated triangles |
 | Each face, whole or cut, faces outward, has the normals and colors of the untrimmed surface, and covers no other piece | Against a model, on the same generated shells and specimens. It reads each ring's colors from a straight tube that the package grows |
 | A left-handed shell's surface is the mirror image of the right-handed one's. Where it's cut, the pieces may differ | Each step's area, direction and middle, on generated shells, and face by face on a horn |
 | Glands, waves, spreading and fading give the colors that the recipe says | That tube against a model, on generated pigments. Glands on a tie are compared with whole numbers |

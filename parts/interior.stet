@@ -5,15 +5,12 @@
 // two planes, and the only boundary that a new triangle can cross is a wall.
 
 import vectors { vec3 }
-import extra/space
-import extra/space/bvh
 import ./numbers { Vector }
-import ./triangle { Piece, Plane, Triangle, middle_of, whole_piece }
-
-type Box = space.Bounds<F64>
+import ./triangle { Box, Piece, Plane, Triangle, middle_of, whole_piece }
+import ./walls { Walls }
 
 // Both planes face the way that the shell grows.
-type Slab { back: Plane, front: Plane, box: Box, walls: List<Triangle>, tree: bvh.Tree }
+type Slab { back: Plane, front: Plane, box: Box, walls: Walls }
 
 // A box around each run of slabs lets a search skip most of a long shell.
 internal type Interior { slabs: List<Slab> = [], run_boxes: List<Box> = [] }
@@ -49,12 +46,13 @@ internal type Trimmed = whole | pieces(List<Piece>)
 
 internal fn Interior.new() -> Interior { Interior {} }
 
-internal fn Interior.add_slab(edit self, back: Plane, front: Plane, take walls: List<Triangle>) {
-  tree = bvh.new(walls.map(box_of))
+internal fn Interior.add_slab(edit self, back: Plane, front: Plane, take band: List<Triangle>) {
+  walls = Walls(band)
+  box = walls.box
   if @slabs.size % run_length == 0 { @run_boxes.push(Box.empty()) }
   edit run_box = @run_boxes[@slabs.size / run_length]
-  run_box = run_box.union(tree.bounds())
-  @slabs.push(Slab { back, front, box: tree.bounds(), walls, tree })
+  run_box = run_box.union(box)
+  @slabs.push(Slab { back, front, box, walls })
 }
 
 // Returns what's left of each triangle outside the interior. A part that lies on the interior's
@@ -67,7 +65,7 @@ internal fn Interior.trim(
   tolerance: F64,
 ) -> List<Trimmed> {
   var box = Box.empty()
-  for triangle in triangles { box = box.union(box_of(triangle)) }
+  for triangle in triangles { box = box.union(triangle.box()) }
   nearby = @steps_near(footprint, box.expand(tolerance), tolerance)
 
   var trimmed = List<Trimmed>(), found = List<Int>()
@@ -124,7 +122,7 @@ fn Interior.trim_one(
 ) -> Trimmed {
   plane = triangle.plane(tolerance) else return :pieces([])
   corners = [triangle.a, triangle.b, triangle.c]
-  box = box_of(triangle).expand(tolerance)
+  box = triangle.box().expand(tolerance)
   steps = nearby.filter(step => @slabs[step].may_overlap(corners, box, tolerance))
   if steps.is_empty() { return :whole }
 
@@ -186,9 +184,9 @@ fn Interior.trim_region(
   var pieces: List<Piece> = [region.piece], covers = List<Triangle>()
   for step in region.steps {
     slab = @slabs[step]
-    slab.tree.query_box(region.box, edit found)
+    slab.walls.find(triangle, region.box, tolerance, edit found)
     for index in found {
-      wall = slab.walls[index]
+      wall = slab.walls.triangles[index]
       if wall.is_flat_in(plane, tolerance) { covers.push(wall) }
       triangle.cut(plane, wall, tolerance, edit pieces)
     }
@@ -236,8 +234,10 @@ fn Slab.encloses(self, point: Vector, tolerance: F64, edit found: List<Int>) -> 
 
   // The margin is well under a nudge, so it can't take a point back through a wall.
   start = @off_ends(point, tolerance / 8.0)
-  @tree.query_box(Box { low: start, high: vec3(start.x, @box.high.y, start.z) }, edit found)
-  found.sum(wall => @walls[wall].crossing_above(start)) != 0
+  top = vec3(start.x, @box.high.y, start.z)
+  line = Triangle { a: start, b: top, c: top }
+  @walls.find(line, Box { low: start, high: top }, tolerance, edit found)
+  found.sum(wall => @walls.triangles[wall].crossing_above(start)) != 0
 }
 
 // Moves a point that's on one of the ends just inside it. A line up an end would pass some of the
@@ -262,5 +262,3 @@ inline fn Slab.may_overlap(self, footprint: [Vector], box: Box, tolerance: F64) 
 fn lies_in(plane: Plane, footprint: [Vector], tolerance: F64) -> Bool {
   footprint.all(corner => plane.height_of(corner).abs() <= tolerance)
 }
-
-fn box_of(triangle: Triangle) -> Box { Box.from_points([triangle.a, triangle.b, triangle.c]) }

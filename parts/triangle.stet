@@ -1,6 +1,7 @@
 // Triangles in space, and cutting one where others pass through it.
 
 import vectors { vec3 }
+import extra/space
 import ./numbers { Vector }
 
 internal data Triangle { a: Vector, b: Vector, c: Vector }
@@ -10,6 +11,8 @@ internal type Weights = Vector
 
 // A convex part of a triangle. Its corners go around the same way as the triangle's.
 internal type Piece = List<Weights>
+
+internal type Box = space.Bounds<F64>
 
 internal data Plane { point: Vector, normal: Vector }
 
@@ -28,6 +31,8 @@ internal fn middle_of(piece: [Weights]) -> Weights {
 internal fn Triangle.at(self, weights: Weights) -> Vector {
   @a * weights.x + @b * weights.y + @c * weights.z
 }
+
+internal fn Triangle.box(self) -> Box { Box.from_points([@a, @b, @c]) }
 
 // Returns none if the triangle is no wider than `tolerance`, since it then has no surface to speak
 // of.
@@ -52,6 +57,7 @@ internal fn Triangle.cut(
   if is_to_one_side(blade_heights, tolerance) { return }
   blade_plane = blade.plane(tolerance) else return
   heights = @heights_over(blade_plane)
+  if is_to_one_side(heights, tolerance) { return }
 
   // The planes meet in a line, and the blade covers a stretch of it.
   line = Plane { point: @a, normal: plane.normal.cross(blade_plane.normal).normalize() else return }

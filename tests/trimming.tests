@@ -62,6 +62,13 @@ test "a long face is cut by each of the many small ones that it crosses" {
   expect verdict.intruding == 0 and verdict.missing == 0 and verdict.trimmed > 100
 }
 
+test "a ribbed shell with a fine rim loses just what's inside its older turns" {
+  set_time_limit(120s)
+  ribs = [Ribs { rhythm: Rhythm { period: 2 }, height: 0.3 }]
+  verdict = judge(Recipe { ..snail(), opening: Opening.ellipse(2.0, 2.4, 500), ribs }, 20, 9)
+  expect verdict.intruding == 0 and verdict.missing == 0 and verdict.trimmed > 500
+}
+
 test "a shell is trimmed alike at any size" {
   scale = each(1e-20, 1e-6, 1e6, 1e20)
   recipe = Recipe {
