@@ -227,7 +227,7 @@ Nothing about a solid's shape is proved. Three things are checked on every call:
 
 - It's in one piece.
 - If it has a hole, a ball that's about a wall wide can roll between all the places in it where one
-  fits. Those are looked for by each node of a lattice that's 0.375 walls apart.
+  fits. Those are looked for at points about a third of a wall apart.
 - Just over a wall from a hole, its surface has moved by at most a twentieth of a wall. That's measured
   at seven points in each face.
 

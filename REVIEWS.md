@@ -1,4 +1,6 @@
 # Reviews
+The four bugs below are fixed, and the owner has settled the questions. README.md and NOTES.md say what
+holds now.
 
 ## 2027-01-09, at 8b38259
 
