@@ -1,11 +1,10 @@
 // A slow, plain judge of whether part of a solid hangs by thin joints. It moves a ball all through
 // the solid on a fine grid, and sees where it can't get to. Lengths are in walls.
 
-import arrays
 import shells { Mesh, Vector }
 import vectors { vec3 }
 import extra/space
-import ./sheets { sheet_of }
+import ./sheets { Sheet, sheet_of }
 import ./triangles { corners_of }
 
 // A joint may be a tenth of a wall too narrow, so a ball of this radius has to pass.
@@ -18,24 +17,22 @@ const moves: [Cell; 6] = [(1, 0, 0), (-1, 0, 0), (0, 1, 0), (0, -1, 0), (0, 0, 1
 // It never blames a joint that the ball can pass. For that it shrinks the ball by as much as the
 // grid can be off, so it's only sure to see one that's under 0.9 walls less 1.8 `pitch` wide.
 pub fn has_hanging_part(solid: Mesh, wall: F64, pitch: F64 = 0.1) -> Bool {
-  skin = sheet_of(solid.faces.map(face => {
-    arrays.map(corners_of(solid, face), corner => corner / wall)
-  }))
+  faces = solid.faces.map(face => corners_of(solid, face))
+  skin = sheet_of(faces.map(t => [t[0] / wall, t[1] / wall, t[2] / wall]))
 
   // Each part has room for the ball behind some of its vertices.
-  centers = solid.vertices
-    .map(vertex => vertex.position / wall - vertex.normal * 0.55)
-    .filter(center => skin.distance_to(center) >= radius and skin.encloses(center))
+  centers = solid.vertices.map(vertex => vertex.position / wall - vertex.normal * 0.55)
+  start = centers.first_where(center => has_room(center, skin)) else panic("a wall has room")
 
   shrunk = radius - pitch * 3.0.sqrt() / 2.0
   var grid = Grid(space.Bounds.from_points(solid.vertices.map(v => v.position / wall)), pitch)
 
   // Each cell comes with a depth that it has at least, which saves measuring most of them.
   var front = Deque<(Cell, F64)>()
-  front.push_back((grid.cell_at(centers[0]), shrunk))
+  front.push_back((grid.cell_at(start), shrunk))
   while front.pop_front() is some((cell, known)) {
     if grid.visits[grid.index_of(cell)] is not :not_yet { continue }
-    depth = if known >= shrunk { known } else { skin.distance_to(grid.middle_of(cell)) }
+    depth = if known >= shrunk { known } else { skin.distance_up_to(grid.middle_of(cell), 0.8) }
     grid.visits[grid.index_of(cell)] = if depth >= shrunk { :reached } else { :blocked }
     if depth < shrunk { continue }
     for (x, y, z) in moves {
@@ -43,7 +40,14 @@ pub fn has_hanging_part(solid: Mesh, wall: F64, pitch: F64 = 0.1) -> Bool {
     }
   }
 
-  centers.any(center => grid.visits[grid.index_of(grid.cell_at(center))] is not :reached)
+  centers.any(center => {
+    grid.visits.get(grid.index_of(grid.cell_at(center))) != some(:reached)
+      and has_room(center, skin)
+  })
+}
+
+fn has_room(center: Vector, skin: Sheet) -> Bool {
+  skin.distance_to(center) >= radius and skin.encloses(center)
 }
 
 type Visit = not_yet | reached | blocked

@@ -32,6 +32,16 @@ pub fn Sheet.all_nearest(self, point: Vector, tie: F64) -> List<Int> {
 
 pub fn Sheet.distance_to(self, point: Vector) -> F64 { (@nearest(point) - point).length() }
 
+// Returns `limit` if the sheet is farther than that, which is much quicker to find.
+pub fn Sheet.distance_up_to(self, point: Vector, limit: F64) -> F64 {
+  found = @tree.nearest(point, limit, i => {
+    [a, b, c] = @triangles[i]
+    closest_point_on_triangle(point, a, b, c)
+  })
+
+  found?.distance else limit
+}
+
 // Returns how far a ray goes before it hits a triangle, and the way that that one faces.
 pub fn Sheet.first_hit(self, from: Vector, direction: Vector) -> (F64, Vector)? {
   ray = Ray(from, direction) else panic("a ray has a direction")
