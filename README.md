@@ -135,7 +135,7 @@ A hole also fails with `hole_leaves_thin_part` if some part would then hang only
 wall wide can't pass through, as when it cuts a ring whose ends barely touch. A joint within a tenth of
 a wall of that may go either way, and a thin one that nothing hangs by is no reason.
 
-At 30 mm with a 0.8 mm wall, a drilled specimen takes up to 5 s. At the thinnest wall, the snail with
+At 30 mm with a 0.8 mm wall, a drilled specimen takes up to 5.5 s. At the thinnest wall, the snail with
 the widest hole takes 45 s and 1.9 GB.
 
 ## A recipe
