@@ -1,17 +1,16 @@
 // Grows every specimen to its full size, and checks that its mesh is sound, was never changed and
 // is trimmed and shaded as the models say.
 
-import crc { crc32 }
-import shells { Shell, to_ply }
+import shells { Shell }
 import specimens { Specimen }
+import ../tests/model/checksum { checksum_of }
 import ../tests/model/looks { looks_of }
 import ../tests/model/trimming { judge }
 
 // The model is slow, so it judges one ring in this many. No specimen has a rhythm with this period.
 const stride = 23
 
-// It's of the adult's PLY text, which has every position, normal, color and step.
-table checksum_of(specimen: Specimen) -> Str {
+table recorded_checksum(specimen: Specimen) -> Str {
   :snail      => "7d6ef02a"
   :nautilus   => "b7e182cd"
   :wentletrap => "95d2c394"
@@ -41,9 +40,7 @@ fn fault_of(specimen: Specimen) -> Str? {
 
   if shell.mesh_at(specimen.adult_age / 2) != young { return "growing changed the younger mesh" }
   if shell.faces().last()?.step != specimen.adult_age { return "the last step made no face" }
-  if crc32(0, to_ply(shell.mesh())).hex(8) != checksum_of(specimen) {
-    return "its mesh has changed"
-  }
+  if checksum_of(shell.mesh()) != recorded_checksum(specimen) { return "its mesh has changed" }
 
   for vertex in shell.vertices() {
     if not vertex.position.is_finite() { return "a position isn't finite" }

@@ -3,6 +3,7 @@
 import shells { Fill, Hole, Shell, Solid }
 import specimens { Specimen }
 import vectors { vec3 }
+import ../tests/model/checksum { summary_of }
 import ../tests/model/closed { flaw_of, holds, volume_of }
 import ../tests/model/holes { hole_fault_of }
 import ../tests/model/stl { read_stl }
@@ -69,4 +70,6 @@ fn is_pendant(solid: Solid, undrilled: Solid) -> Bool {
     and holds(solid.mesh, vec3(8.0, -2.1, 11.4))
     and not holds(solid.mesh, vec3(6.4, -2.2, 12.7))
     and 2.5 <= undrilled.volume - solid.volume <= 4.5
+    and solid.volume.to_fixed(3) == "1913.567"
+    and summary_of(solid.mesh) == "304212 vertices, 608428 faces, checksum 5cecdf6d"
 }

@@ -1,7 +1,8 @@
-// Checks that fine ribs don't make a coil slow to grow, and that its surface is as it always was.
+// Checks that fine ribs don't make a coil slow to grow, and that it has its recorded surface.
 
 import random
 import shells { Growth, Opening, Recipe, Rhythm, Ribs, grow }
+import ../tests/model/checksum { summary_of }
 import ../tests/model/triangles { area_vector, corners_of }
 
 // The snail's coil, with a rib every three steps, and the area of its first three turns.
@@ -14,8 +15,19 @@ const recorded = [
   Coil { steps_per_turn: 100, detail: 10_000, height: 0.3, area: 2950.89 },
 ]
 
+// The first two coils are also held to the very faces that they're cut into.
+const recorded_meshes = [
+  "264801 vertices, 359530 faces, checksum f9ada7c6",
+  "381597 vertices, 561331 faces, checksum 8fafcd6f",
+]
+
 fn main() -> u8 {
   var faults = recorded.filter_map(coil => fault_of(coil))
+  for i, expected in recorded_meshes {
+    found = summary_of(grow(recorded[i].recipe(), recorded[i].age()))
+    if found != expected { faults.push("{recorded[i]} has {found}") }
+  }
+
   for seed in 0..4 {
     if drawn_fault_of(seed) is some(fault) { faults.push(fault) }
   }
@@ -24,14 +36,18 @@ fn main() -> u8 {
   if faults.is_empty() { 0 } else { 1 }
 }
 
-fn fault_of(coil: Coil) -> Text? {
-  recipe = Recipe {
-    opening: Opening.ellipse(2.2, 2.0, coil.detail),
-    growth: Growth.coil(coil.steps_per_turn, widening: 1.75, radius: 1.0, drop: 1.25),
-    ribs: [Ribs { rhythm: Rhythm { period: 3 }, height: coil.height }],
+fn Coil.recipe(self) -> Recipe {
+  Recipe {
+    opening: Opening.ellipse(2.2, 2.0, @detail),
+    growth: Growth.coil(@steps_per_turn, widening: 1.75, radius: 1.0, drop: 1.25),
+    ribs: [Ribs { rhythm: Rhythm { period: 3 }, height: @height }],
   }
+}
 
-  (slowdown, area) = compare(recipe, 3 * coil.steps_per_turn, run => run.seconds)
+fn Coil.age(self) -> Size { 3 * @steps_per_turn }
+
+fn fault_of(coil: Coil) -> Text? {
+  (slowdown, area) = compare(coil.recipe(), coil.age(), run => run.seconds)
   if not area.is_near(coil.area, 0.01) { return "{coil} has an area of {area}" }
   if slowdown > 4.0 { "{coil} takes {slowdown.to_fixed(1)} times as long" } else { none }
 }

@@ -1,9 +1,9 @@
 // Checks that a solid with no hole is exactly as it was before there were holes.
 
-import crc { crc32 }
-import shells { Fill, Growth, Opening, Recipe, Shell, to_ply }
+import shells { Fill, Growth, Opening, Recipe, Shell }
 import specimens { Specimen }
 import vectors { vec2 }
+import ../tests/model/checksum { checksum_of }
 
 fn main() -> u8 {
   square = Opening.polygon([vec2(5.0, 5.0), vec2(-5.0, 5.0), vec2(-5.0, -5.0), vec2(5.0, -5.0)])
@@ -27,9 +27,8 @@ fn main() -> u8 {
   status
 }
 
-// The PLY text has every position, normal, color and step.
 fn summary_of(shell: Shell, size: F64, wall: F64, fill: Fill) -> Text {
   solid = shell.solid_at(shell.age(), size, wall, fill)
-  checksum = crc32(0, to_ply(solid.mesh))
-  "{solid.mesh.faces.size} faces, {solid.volume.to_fixed(3)} cubic mm, checksum {checksum.hex(8)}"
+  checksum = checksum_of(solid.mesh)
+  "{solid.mesh.faces.size} faces, {solid.volume.to_fixed(3)} cubic mm, checksum {checksum}"
 }

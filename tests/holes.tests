@@ -114,6 +114,20 @@ test "a hole's numbers are refused if they're out of range" {
   }
 }
 
+test "of several wrong numbers, the reason is the first of size, wall, width and ends" {
+  (size, wall, width, reason) = each(
+    (0.5, 0.0, 100.0, "the size isn't from 1 to 1,000 mm"),
+    (41.0, 0.0, 100.0, "the wall isn't from a hundredth to a quarter of the size"),
+    (41.0, 1.0, 100.0, "the hole's width isn't from one wall to a quarter of the size"),
+    (41.0, 1.0, 3.0, "the hole's ends must differ, and have no coordinate beyond the size"),
+  )
+
+  shell = grown(tube(), 35)
+  dot = hole(width, (0.0, 0.0, 10.0), (0.0, 0.0, 10.0))
+  printed = "{shell.solid_at(35, size, wall, hole: dot).volume}" catch refusal { "{refusal}" }
+  expect printed == reason
+}
+
 test "a hole that misses is refused, whether it's in the hollow or outside" {
   set_time_limit(120s)
   astray = each(
@@ -207,8 +221,15 @@ test "the judge sees a hole that's narrower or wider than it should be" {
 }
 
 // A filled ring of wire, whose tip comes around to its lid a little before age 100.
-fn ring(wire: F64, age: Size, size: F64, wall: F64, drilled: Hole?) -> Solid {
-  growth = Growth.coil(100, widening: 1.0, radius: 10.0)
+fn ring(
+  wire: F64,
+  age: Size,
+  size: F64,
+  wall: F64,
+  drilled: Hole?,
+  is_left_handed: Bool = false,
+) -> Solid {
+  growth = Growth { ..Growth.coil(100, widening: 1.0, radius: 10.0), is_left_handed }
   grown(Recipe { opening: Opening.ellipse(wire, wire), growth }, age)
     .solid_at(age, size, wall, :filled, drilled)
 }
@@ -228,6 +249,14 @@ test "a ring with a thin joint is still made without a hole" {
 test "a hole may cut a ring whose joint is wide" {
   set_time_limit(120s)
   expect 334.0 <= ring(1.0, 99, 30.0, 0.8, far_side_cut).volume <= 336.0
+}
+
+test "a cut ring is refused, and a step later made, whichever hand it has" {
+  set_time_limit(120s)
+  is_left_handed = each(false, true)
+  expect ring(1.0, 98, 30.0, 0.8, far_side_cut, is_left_handed) fails :hole_leaves_thin_part
+  solid = ring(1.0, 99, 30.0, 0.8, far_side_cut, is_left_handed)
+  expect solid.mesh.faces.size == 85_440 and solid.volume.round_to(3) == 334.891
 }
 
 test "a thin joint is a reason to refuse a hole only if something would hang by it" {

@@ -160,6 +160,27 @@ test "a wider horn is pressed only in its spurts, and never moves backward" {
   expect wide.rim_at(step + 1).all(point => behind.lead_of(point) > 0.0)
 }
 
+// Returns where the pillar is, if it presses several points of a round opening onto one flat.
+fn flat_of(recipe: Recipe, step: Size) -> F64? {
+  xs = as_drawn(recipe, step).map(point => point.x.round_to(4))
+  if xs[47] == xs[48] == xs[49] { xs[48] } else { none }
+}
+
+test "a coil that widens slowly has an even pillar through its spurts" {
+  recipe = Recipe {
+    opening: Opening.ellipse(4.0, 4.0),
+    growth: Growth.coil(100, widening: 1.75, radius: 1.0),
+    spurts: Spurts { rhythm: Rhythm { period: 10, start: 5 }, pace: 3.0 },
+  }
+
+  expect flat_of(recipe, each(0..=10)) == -0.9342
+}
+
+test "a horn that widens quickly is pressed farther in a spurt than in the steps around it" {
+  step = each(0..=26)
+  expect flat_of(horn(30.0), step) == if step == 25 { -6.4281 } else { -9.8367 }
+}
+
 test "a clam that widens quickly is round" {
   clam = Recipe {
     opening: Opening.ellipse(2.0, 2.0),
