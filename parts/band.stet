@@ -39,7 +39,8 @@ internal fn Band.new(
   Band { vertices: back + front, triangles, footprint: extremes(back) + extremes(front) }
 }
 
-internal fn Band.walls(self) -> List<Triangle> { @triangles.map(corners => @wall(corners)) }
+// A panel is one of the band's triangles, as it lies in space.
+internal fn Band.panels(self) -> List<Triangle> { @triangles.map(corners => @panel(corners)) }
 
 // Returns a vertex for a point where a triangle was cut, which looks as the triangle did there.
 internal fn Band.vertex_within(self, corners: Corners, weights: Weights) -> Vertex {
@@ -47,13 +48,13 @@ internal fn Band.vertex_within(self, corners: Corners, weights: Weights) -> Vert
   normal = a.normal * weights.x + b.normal * weights.y + c.normal * weights.z
   color = a.color.levels() * weights.x + b.color.levels() * weights.y + c.color.levels() * weights.z
   Vertex {
-    position: @wall(corners).at(weights),
+    position: @panel(corners).at(weights),
     normal: normal.normalize() else a.normal,  // Opposite normals can cancel out.
     color: Color.nearest(color),
   }
 }
 
-fn Band.wall(self, corners: Corners) -> Triangle {
+fn Band.panel(self, corners: Corners) -> Triangle {
   [a, b, c] = corners
   Triangle { a: @vertices[a].position, b: @vertices[b].position, c: @vertices[c].position }
 }

@@ -1,16 +1,16 @@
 // The space that a shell has enclosed so far, and trimming a new triangle against it.
 //
-// The space is a row of slabs, one for each step. A slab is walled by its step's untrimmed band,
-// and ends at the planes of two rims. No rim ever moves backward, so a slab lies wholly between its
-// two planes, and the only boundary that a new triangle can cross is a wall.
+// The space is a row of slabs, one for each step. A slab is bounded by the panels of its step's
+// untrimmed band, and ends at the planes of two rims. No rim ever moves backward, so a slab lies
+// wholly between its two planes, and the only boundary that a new triangle can cross is a panel.
 
 import vectors { vec3 }
 import ./numbers { Vector }
 import ./triangle { Box, Piece, Plane, Triangle, middle_of, whole_piece }
-import ./walls { Walls }
+import ./panels { Panels }
 
 // Both planes face the way that the shell grows.
-type Slab { back: Plane, front: Plane, box: Box, walls: Walls }
+type Slab { back: Plane, front: Plane, box: Box, panels: Panels }
 
 // A box around each run of slabs lets a search skip most of a long shell.
 internal type Interior { slabs: List<Slab> = [], run_boxes: List<Box> = [] }
@@ -47,12 +47,12 @@ internal type Trimmed = whole | pieces(List<Piece>)
 internal fn Interior.new() -> Interior { Interior {} }
 
 internal fn Interior.add_slab(edit self, back: Plane, front: Plane, take band: List<Triangle>) {
-  walls = Walls(band)
-  box = walls.box
+  panels = Panels(band)
+  box = panels.box
   if @slabs.size % run_length == 0 { @run_boxes.push(Box.empty()) }
   edit run_box = @run_boxes[@slabs.size / run_length]
   run_box = run_box.union(box)
-  @slabs.push(Slab { back, front, box, walls })
+  @slabs.push(Slab { back, front, box, panels })
 }
 
 // Returns what's left of each triangle outside the interior. A part that lies on the interior's
@@ -184,16 +184,16 @@ fn Interior.trim_region(
   var pieces: List<Piece> = [region.piece], covers = List<Triangle>()
   for step in region.steps {
     slab = @slabs[step]
-    slab.walls.find(triangle, region.box, tolerance, edit found)
+    slab.panels.find(triangle, region.box, tolerance, edit found)
     for index in found {
-      wall = slab.walls.triangles[index]
-      if wall.is_flat_in(plane, tolerance) { covers.push(wall) }
-      triangle.cut(plane, wall, tolerance, edit pieces)
+      panel = slab.panels.triangles[index]
+      if panel.is_flat_in(plane, tolerance) { covers.push(panel) }
+      triangle.cut(plane, panel, tolerance, edit pieces)
     }
   }
 
-  // No wall passes through a piece now, so its middle speaks for all of it. If it lies on a wall,
-  // then the interior is just to one side of it, unless that wall is a fin.
+  // No panel passes through a piece now, so its middle speaks for all of it. If it lies on a panel,
+  // then the interior is just to one side of it, unless that panel is a fin.
   nudge = plane.normal * tolerance
   var kept = List<Piece>()
   for piece in pieces {
@@ -225,23 +225,23 @@ fn Interior.encloses(
   false
 }
 
-// Rims stand upright, so a line straight up from a point can only leave a slab through its walls.
+// Rims stand upright, so a line straight up from a point can only leave a slab through its panels.
 fn Slab.encloses(self, point: Vector, tolerance: F64, edit found: List<Int>) -> Bool {
   if not @box.contains_point(point) { return false }
 
   // A thin, slanted slab takes up little of its box.
   if @back.height_of(point) < -tolerance or @front.height_of(point) > tolerance { return false }
 
-  // The margin is well under a nudge, so it can't take a point back through a wall.
+  // The margin is well under a nudge, so it can't take a point back through a panel.
   start = @off_ends(point, tolerance / 8.0)
   top = vec3(start.x, @box.high.y, start.z)
   line = Triangle { a: start, b: top, c: top }
-  @walls.find(line, Box { low: start, high: top }, tolerance, edit found)
-  found.sum(wall => @walls.triangles[wall].crossing_above(start)) != 0
+  @panels.find(line, Box { low: start, high: top }, tolerance, edit found)
+  found.sum(panel => @panels.triangles[panel].crossing_above(start)) != 0
 }
 
 // Moves a point that's on one of the ends just inside it. A line up an end would pass some of the
-// walls' edges on one side and some on the other, as rounding had it.
+// panels' edges on one side and some on the other, as rounding had it.
 fn Slab.off_ends(self, point: Vector, margin: F64) -> Vector {
   if @back.height_of(point).abs() < margin { return point + @back.normal * 2 * margin }
   if @front.height_of(point).abs() < margin { return point - @front.normal * 2 * margin }

@@ -10,16 +10,16 @@ fn tube(rim: [Vec2<F64>], degrees: F64 = 0.0, slabs: Int = 40) -> Interior {
   var interior = Interior()
   for step in 0..slabs {
     (back, front) = (F64(40 * step) / F64(slabs), F64(40 * (step + 1)) / F64(slabs))
-    var walls = List<Triangle>()
+    var panels = List<Triangle>()
     for i, from in rim {
       to = rim[(i + 1) % rim.size]
       (a, b) = (Vector.of(from, back), Vector.of(to, front))
-      walls.push(Triangle { a, b: Vector.of(to, back), c: b })
-      walls.push(Triangle { a, b, c: Vector.of(from, front) })
+      panels.push(Triangle { a, b: Vector.of(to, back), c: b })
+      panels.push(Triangle { a, b, c: Vector.of(from, front) })
     }
 
-    walls = walls.map(wall => wall.turned(degrees))
-    interior.add_slab(plane_at(back, degrees), plane_at(front, degrees), walls)
+    panels = panels.map(panel => panel.turned(degrees))
+    interior.add_slab(plane_at(back, degrees), plane_at(front, degrees), panels)
   }
 
   interior
@@ -79,7 +79,7 @@ type Spot = (Across, Across, Along)
 
 fn point_at(spot: Spot) -> Vector { vec3(F64(spot.0), F64(spot.1), F64(spot.2) / 2.0) }
 
-// The corners are on a grid, so that they often land right on the tube's walls and edges.
+// The corners are on a grid, so that they often land right on the tube's panels and edges.
 test "a triangle loses exactly the area that's in or on the solid" (a: Spot, b: Spot, c: Spot) {
   triangle = Triangle { a: point_at(a), b: point_at(b), c: point_at(c) }
   whole = [triangle.a, triangle.b, triangle.c]
@@ -111,7 +111,7 @@ test "a triangle loses exactly the area that's on a fin" (a: Spot, b: Spot, c: S
 
 type Degrees = Int where 0 <= it < 360
 
-// Each triangle's middle is in the plane of a rim, and often on a wall or under an edge as well.
+// Each triangle's middle is in the plane of a rim, and often on a panel or under an edge as well.
 // Once the tube is turned, those are all left to rounding.
 test "a triangle loses the same area whichever way the solid heads" (degrees: Degrees) {
   corners = [(1, 0), (4, 0), (3, 1), (1, 1), (1, 3), (5, 3), (2, 4), (0, 4)]
@@ -133,7 +133,7 @@ test "a triangle loses the same area whichever way the solid heads" (degrees: De
   }
 }
 
-test "a triangle is cut by every wall of a slab that it crosses" {
+test "a triangle is cut by every panel of a slab that it crosses" {
   // It slices right across a round tube, and loses that tube's whole section.
   rim = List.filled_by(40, i => vec2((tau * F64(i) / 40.0).cos(), (tau * F64(i) / 40.0).sin()))
   triangle = Triangle { a: vec3(-4.0, -2.0, 0.5), b: vec3(4.0, -2.0, 0.5), c: vec3(0.0, 4.0, 0.5) }

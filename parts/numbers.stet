@@ -21,7 +21,7 @@ pub spec fn is_within(point: Vector, limit: F64) -> Bool {
 }
 
 // Returns the largest coordinate of any of the points, ignoring its sign.
-pub fn reach(points: [Vector]) -> F64 {
+pub fn largest_coordinate(points: [Vector]) -> F64 {
   claim if points.all(point => point.is_finite()) {
     every point in points { is_within(point, result) }
   }

@@ -3,7 +3,7 @@
 import vectors { vec2 }
 import ./growth { Frame, Growth, max_turn }
 import ./mesh { Color }
-import ./numbers { Vector, is_within, max_coordinate, reach }
+import ./numbers { Vector, is_within, max_coordinate, largest_coordinate }
 import ./opening { Opening }
 import ./pigment { Pigment }
 import ./sculpture { Ribs, Spines, Spurts }
@@ -57,9 +57,12 @@ pub fn Recipe.rim_at(self, step: Size) -> List<Vector> fails CannotGrow {
     frame.place(vec2(max(point.x, inner_limit), point.y))
   })
 
-  if not rim.all(point => point.is_finite()) or reach(rim) > max_coordinate { fail :too_large }
+  if not rim.all(point => point.is_finite()) or largest_coordinate(rim) > max_coordinate {
+    fail :too_large
+  }
+
   detail = min(@opening.girth() * scale, @growth.advance) * frame.size
-  if detail < reach(rim) * finest_detail { fail :too_fine }
+  if detail < largest_coordinate(rim) * finest_detail { fail :too_fine }
   rim
 }
 

@@ -51,10 +51,10 @@ internal fn Spines.push_out(self, opening: Opening, step: Size, edit outline: [P
 
   // The tip goes on a point of the rim, so that a narrow spine can't fall between two and vanish.
   tip = opening.point_nearest(@place)
-  reach = opening.outward_at(tip) * @length * swell * swell
+  tip_shift = opening.outward_at(tip) * @length * swell * swell
   for i, edit point in outline {
     slack = @width / 2.0 - opening.distance(i, opening.places[tip])
     share = if i == tip { 1.0 } else if slack > 0.0 { slack / (@width / 2.0) } else { 0.0 }
-    point += reach * share * share
+    point += tip_shift * share * share
   }
 }

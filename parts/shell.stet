@@ -7,7 +7,7 @@ import ./history { History, are_below }
 import ./hole { Hole }
 import ./interior { Interior }
 import ./mesh { Face, Mesh, Vertex }
-import ./numbers { is_within, reach }
+import ./numbers { is_within, largest_coordinate }
 import ./patch { Patch, are_all_below }
 import ./pigment { Stain, color_at }
 import ./recipe { CannotGrow, Recipe }
@@ -229,10 +229,10 @@ fn Lip.advance(edit self, step: Size, vertex_count: Size) -> Patch fails CannotG
 
   rim = @next_rim(step)
   band = Band(@rim, rim, @recipe.opening.is_clockwise(), @recipe.growth.is_left_handed)
-  walls = band.walls()
-  tolerance = closeness * reach(band.vertices.map(vertex => vertex.position))
+  panels = band.panels()
+  tolerance = closeness * largest_coordinate(band.vertices.map(vertex => vertex.position))
   var patch = Patch(vertex_count, @numbers + List<Size?>.filled(rim.size, none))
-  for i, trimmed in @interior.trim(walls, band.footprint, tolerance) {
+  for i, trimmed in @interior.trim(panels, band.footprint, tolerance) {
     match trimmed {
       :whole => patch.add_whole(band, band.triangles[i])
       :pieces(pieces) => for piece in pieces { patch.add_piece(band, band.triangles[i], piece) }
@@ -241,7 +241,7 @@ fn Lip.advance(edit self, step: Size, vertex_count: Size) -> Patch fails CannotG
 
   frame = @recipe.frame_at(step)
   plane = Plane { point: frame.center, normal: frame.forward }
-  @interior.add_slab(@plane, plane, walls)
+  @interior.add_slab(@plane, plane, panels)
   @plane = plane
   @numbers = copy patch.numbers[@rim.size..]
   @rim = rim

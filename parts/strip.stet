@@ -1,13 +1,13 @@
-// A strip of neighboring walls, and finding the few of them that a triangle may meet.
+// A strip of neighboring panels, and finding the few of them that a triangle may meet.
 //
-// On a fine rim, a rib's walls are long slanted slivers, and the box around each one overlaps those
-// of thousands more. But seen along their length, a strip of them is small and thin.
+// On a fine rim, a rib's panels are long slanted slivers, and the box around each one overlaps
+// those of thousands more. But seen along their length, a strip of them is small and thin.
 
 import vectors { Vec2, vec2 }
 import ./numbers { Vector }
 import ./triangle { Box, Triangle }
 
-// It's the walls from `start` up to `end`. In its view, they're within `half_size` of `middle`.
+// It's the panels from `start` up to `end`. In its view, they're within `half_size` of `middle`.
 internal type Strip {
   start: Size,
   end: Size,
@@ -18,50 +18,50 @@ internal type Strip {
   quarters: List<Strip>,
 }
 
-// Looks along a wall's longest side, so that the wall lies level.
+// Looks along a panel's longest side, so that the panel lies level.
 data View { origin: Vector, across: Vector, up: Vector }
 
-// A strip of no more walls than this has no quarters.
+// A strip of no more panels than this has no quarters.
 const shortest = 16
 
-// The walls are in order around the rim.
-// allow(deep-input): Each level has a quarter of the walls.
-internal fn Strip.new(walls: [Triangle], start: Size, end: Size) -> Strip {
+// The panels are in order around the rim.
+// allow(deep-input): Each level has a quarter of the panels.
+internal fn Strip.new(panels: [Triangle], start: Size, end: Size) -> Strip {
   decreases end - start
 
-  view = View(walls[(start + end) / 2])
+  view = View(panels[(start + end) / 2])
   var box = Box.empty(), low = vec2(0.0, 0.0), high = low
-  for wall in walls[start..end] {
-    box = box.union(wall.box())
-    for corner in view.of(wall) { (low, high) = (low.min(corner), high.max(corner)) }
+  for panel in panels[start..end] {
+    box = box.union(panel.box())
+    for corner in view.of(panel) { (low, high) = (low.min(corner), high.max(corner)) }
   }
 
   length = end - start
   var quarters = List<Strip>()
   if length > shortest {
     for i in 0..4 {
-      quarters.push(Strip(walls, start + length * i / 4, start + length * (i + 1) / 4))
+      quarters.push(Strip(panels, start + length * i / 4, start + length * (i + 1) / 4))
     }
   }
 
   Strip { start, end, box, view, middle: low.mix(high, 0.5), half_size: (high - low) / 2, quarters }
 }
 
-// Adds the walls whose boxes meet `box`, but leaves out most that are well clear of the probe.
-// allow(deep-input): Each level has a quarter of the walls.
+// Adds the panels whose boxes meet `box`, but leaves out most that are well clear of the probe.
+// allow(deep-input): Each level has a quarter of the panels.
 internal fn Strip.find(
   self,
-  walls: [Triangle],
+  panels: [Triangle],
   probe: Triangle,
   box: Box,
   tolerance: F64,
   edit found: List<Int>,
 ) {
   if not @box.intersects(box) or @is_clear_of(probe, 2.0 * tolerance) { return }
-  for quarter in @quarters { quarter.find(walls, probe, box, tolerance, edit found) }
+  for quarter in @quarters { quarter.find(panels, probe, box, tolerance, edit found) }
   if not @quarters.is_empty() { return }
   for i in @start..@end {
-    if walls[i].box().intersects(box) { found.push(i) }
+    if panels[i].box().intersects(box) { found.push(i) }
   }
 }
 
@@ -79,12 +79,12 @@ fn Strip.is_clear_of(self, probe: Triangle, margin: F64) -> Bool {
   false
 }
 
-// A wall with no area gives a view in which nothing is ever clear.
-fn View.new(wall: Triangle) -> View {
-  sides = [wall.b - wall.a, wall.c - wall.b, wall.a - wall.c]
+// A panel with no area gives a view in which nothing is ever clear.
+fn View.new(panel: Triangle) -> View {
+  sides = [panel.b - panel.a, panel.c - panel.b, panel.a - panel.c]
   longest = sides.max_by(side => side.length_squared()) else panic("there are three")
   up = sides[0].cross(sides[1]).normalize_or_zero()
-  View { origin: wall.a, across: up.cross(longest).normalize_or_zero(), up }
+  View { origin: panel.a, across: up.cross(longest).normalize_or_zero(), up }
 }
 
 fn View.of(self, t: Triangle) -> [Vec2<F64>; 3] { [@place(t.a), @place(t.b), @place(t.c)] }

@@ -1,4 +1,4 @@
-// Checks that a solid with no hole is exactly as it was before there were holes.
+// Checks that a solid with no hole has its recorded faces, volume and checksum.
 
 import shells { Fill, Growth, Opening, Recipe, Shell }
 import specimens { Specimen }

@@ -239,8 +239,7 @@ test "an opening of any proportions and size is refused or gives a sound mesh" (
 
 type Age = Int where 0 <= it <= 14
 
-// How many walls make up the size.
-type Walls = Int where 4 <= it <= 14
+type SizeInWalls = Int where 4 <= it <= 14
 
 fn solid_for(order: Order) -> Solid {
   var shell = Shell(order.recipe)
@@ -251,7 +250,7 @@ fn solid_for(order: Order) -> Solid {
 test "a small shell's solid is closed, and has the wall, colors and steps that it should" (
   dials: Dials,
   age: Age,
-  walls: Walls,
+  walls: SizeInWalls,
   fill: Fill,
 ) {
   set_time_limit(120s)
@@ -290,7 +289,7 @@ fn expect_good_hole(order: Order, undrilled: Solid) {
 test "a hole in a small shell can't be made, or is clear and leaves the rest as it was" (
   dials: Dials,
   age: Age,
-  walls: Walls,
+  walls: SizeInWalls,
   fill: Fill,
   aim: Aim,
 ) {

@@ -192,9 +192,9 @@ test "a clam that widens quickly is round" {
 
 // A wide slot that reaches past its pivot. Its first point is under its middle.
 fn slot(growth: Growth, spurts: Spurts?) -> Recipe {
-  reach = 1.1 * growth.advance / growth.turn.to_radians()
+  half_width = 1.1 * growth.advance / growth.turn.to_radians()
   corners = [(0.0, -0.1), (1.0, -0.1), (1.0, 0.1), (-1.0, 0.1), (-1.0, -0.1)]
-  opening = Opening.polygon(corners.map(((x, y)) => vec2(x, y) * reach), 400)
+  opening = Opening.polygon(corners.map(((x, y)) => vec2(x, y) * half_width), 400)
   Recipe { opening, growth, spurts }
 }
 

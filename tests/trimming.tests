@@ -112,14 +112,14 @@ test "a fin that half covers an older one is trimmed at any size" {
   expect verdict.intruding == 0 and verdict.missing == 0 and verdict.trimmed > 100
 }
 
-test "a square tube that sinks by a quarter of its height shows just that much more wall" {
+test "a square tube that sinks by a quarter of its height shows just that much more of its sides" {
   opening = Opening.polygon(rectangle(2.0, 2.0), 4)
   recipe = Recipe { opening, growth: Growth.coil(4, widening: 1.0, radius: 3.0, drop: 0.5) }
 
-  // Seen from above it's a square frame, whose walls are 2 and 4 times the root of 2 long.
-  walls = 6.0 * 2.0.sqrt() * 2.0
-  floor = (area_of_steps(recipe, 1, 1) - walls) / 2.0
-  expect area_of_steps(recipe, 6, 6).is_near(walls / 4.0 + floor, 1e-6)
+  // Seen from above it's a square frame, whose sides are 2 and 4 times the root of 2 long.
+  sides = 6.0 * 2.0.sqrt() * 2.0
+  floor = (area_of_steps(recipe, 1, 1) - sides) / 2.0
+  expect area_of_steps(recipe, 6, 6).is_near(sides / 4.0 + floor, 1e-6)
 }
 
 test "trimming leaves no vertex that no face uses" {
@@ -135,7 +135,7 @@ test "faces that meet at a point of a rim share its vertex, even if they're cut"
 }
 
 test "a face that lies flat across an older opening, between two of its rings, is trimmed" {
-  // The width and the groove are worked out to put the inner wall of step 14 in the plane of rim 3,
+  // The width and the groove are worked out to put the inner side of step 14 in the plane of rim 3,
   // and the rib makes that rim reach past it.
   recipe = Recipe {
     opening: Opening.polygon(rectangle(2.0 * 0.7498300342764946, 1.5), 3),

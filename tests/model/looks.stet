@@ -15,7 +15,8 @@ pub type Fault = astray | backward | wrong_normal | wrong_color | doubled
 // A point of the untrimmed surface. It has no normal where the rim doubles back on itself.
 data Spot { position: Vector, normal: Vector?, color: Vector }
 
-type Wall = [Spot; 3]
+// A triangle of the untrimmed surface.
+type Panel = [Spot; 3]
 
 // Judges the tip, the last step and every `stride`th one before that.
 pub fn looks_of(recipe: Recipe, age: Size, stride: Count = 1) -> Looks {
@@ -26,7 +27,7 @@ pub fn looks_of(recipe: Recipe, age: Size, stride: Count = 1) -> Looks {
   for step in 0..=age {
     if step > 0 and (age - step) % stride != 0 { continue }
     front = ring(recipe, rims, colors[step], step)
-    walls = if step == 0 {
+    panels = if step == 0 {
       cone(recipe, tip_spot(recipe), front)
     } else {
       untrimmed_band(recipe, ring(recipe, rims, colors[step - 1], step - 1), front)
@@ -37,7 +38,7 @@ pub fn looks_of(recipe: Recipe, age: Size, stride: Count = 1) -> Looks {
       [mesh.vertices[a], mesh.vertices[b], mesh.vertices[c]]
     })
 
-    looks.add_step(faces, walls, margin_at(rims[step]))
+    looks.add_step(faces, panels, margin_at(rims[step]))
   }
 
   looks
@@ -62,18 +63,19 @@ pub fn ring_colors(recipe: Recipe, last: Size) -> List<List<Color>> {
   rings
 }
 
-fn Looks.add_step(edit self, faces: [[Vertex; 3]], walls: [Wall], margin: F64) {
+fn Looks.add_step(edit self, faces: [[Vertex; 3]], panels: [Panel], margin: F64) {
   shapes = faces.map(face => [face[0].position, face[1].position, face[2].position])
   for i, shape in shapes {
-    // Walls can lie on each other at the pillar, and then it's enough to match one of them.
-    under = walls.filter(wall => shape.all(corner => distance_to(corner, shape_of(wall)) <= margin))
+    // Panels can lie on each other at the pillar, and then it's enough to match one of them.
+    under =
+      panels.filter(panel => shape.all(corner => distance_to(corner, shape_of(panel)) <= margin))
 
-    faults = under.map(wall => fault_on(wall, faces[i], margin))
+    faults = under.map(panel => fault_on(panel, faces[i], margin))
     if not faults.has(none) {
       @faults.push(if faults.first() is some(some(fault)) { fault } else { :astray })
-    } else if is_doubled(shape, shapes, walls, margin) {
+    } else if is_doubled(shape, shapes, panels, margin) {
       @faults.push(:doubled)
-    } else if under.any(wall => shape.all(corner => is_corner(corner, wall, margin))) {
+    } else if under.any(panel => shape.all(corner => is_corner(corner, panel, margin))) {
       @whole += 1
     } else {
       @cut += 1
@@ -81,16 +83,17 @@ fn Looks.add_step(edit self, faces: [[Vertex; 3]], walls: [Wall], margin: F64) {
   }
 }
 
-fn fault_on(wall: Wall, face: [Vertex; 3], margin: F64) -> Fault? {
-  facing = area_vector(shape_of(wall)).normalize_or_zero()
+fn fault_on(panel: Panel, face: [Vertex; 3], margin: F64) -> Fault? {
+  facing = area_vector(shape_of(panel)).normalize_or_zero()
   area = area_vector([face[0].position, face[1].position, face[2].position]).dot(facing)
   if area < -margin * margin * 1e4 { return :backward }  // Less than that is rounding.
 
   for vertex in face {
-    shares = shares_of(vertex.position, shape_of(wall))
-    color = blend(shares, wall[0].color, wall[1].color, wall[2].color)
+    shares = shares_of(vertex.position, shape_of(panel))
+    color = blend(shares, panel[0].color, panel[1].color, panel[2].color)
     if not ((levels(vertex.color) - color).max_abs_component() <= 0.501) { return :wrong_color }
-    if normal_at(shares, wall) is some(normal) and not ((vertex.normal - normal).length() <= 1e-4) {
+    if normal_at(shares, panel) is some(normal)
+        and not ((vertex.normal - normal).length() <= 1e-4) {
       return :wrong_normal
     }
   }
@@ -98,15 +101,15 @@ fn fault_on(wall: Wall, face: [Vertex; 3], margin: F64) -> Fault? {
   none
 }
 
-// Whether more faces than walls cover the middle of this one.
-fn is_doubled(shape: Triangle, shapes: [Triangle], walls: [Wall], margin: F64) -> Bool {
+// Whether more faces than panels cover the middle of this one.
+fn is_doubled(shape: Triangle, shapes: [Triangle], panels: [Panel], margin: F64) -> Bool {
   middle = (shape[0] + shape[1] + shape[2]) / 3
   covering = shapes.count(other => {
     shares = shares_of(middle, other)
     distance_to(middle, other) <= margin and min(shares.x, min(shares.y, shares.z)) > 0.01
   })
 
-  covering > walls.count(wall => distance_to(middle, shape_of(wall)) <= margin)
+  covering > panels.count(panel => distance_to(middle, shape_of(panel)) <= margin)
 }
 
 // A normal is square to the line between a point's neighbors on the rim, and to the line between
@@ -131,8 +134,8 @@ fn tip_spot(recipe: Recipe) -> Spot {
   Spot { position: tip_of(recipe), normal: tip_of(recipe).normalize(), color: levels(recipe.color) }
 }
 
-fn normal_at(shares: Vector, wall: Wall) -> Vector? {
-  normal = blend(shares, try wall[0].normal, try wall[1].normal, try wall[2].normal)
+fn normal_at(shares: Vector, panel: Panel) -> Vector? {
+  normal = blend(shares, try panel[0].normal, try panel[1].normal, try panel[2].normal)
   if normal.length() > 1e-3 { normal.normalize() } else { none }
 }
 
@@ -150,8 +153,8 @@ fn blend(shares: Vector, a: Vector, b: Vector, c: Vector) -> Vector {
   a * shares.x + b * shares.y + c * shares.z
 }
 
-fn is_corner(point: Vector, wall: Wall, margin: F64) -> Bool {
-  wall.any(spot => (spot.position - point).length() <= margin)
+fn is_corner(point: Vector, panel: Panel, margin: F64) -> Bool {
+  panel.any(spot => (spot.position - point).length() <= margin)
 }
 
-fn shape_of(wall: Wall) -> Triangle { [wall[0].position, wall[1].position, wall[2].position] }
+fn shape_of(panel: Panel) -> Triangle { [panel[0].position, panel[1].position, panel[2].position] }

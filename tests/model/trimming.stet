@@ -12,9 +12,9 @@ import ./triangles {
 // its surface, or lost.
 pub data Verdict { kept: Int = 0, trimmed: Int = 0, intruding: Int = 0, missing: Int = 0 }
 
-// The closed surface around what one step added, and the corners of a box that holds it. The walls
+// The closed surface around what one step added, and the corners of a box that holds it. The panels
 // are that surface without its ends.
-pub data Slab { surface: List<Triangle>, walls: List<Triangle>, low: Vector, high: Vector }
+pub data Slab { surface: List<Triangle>, panels: List<Triangle>, low: Vector, high: Vector }
 
 // Judges the last step and every `stride`th one before it, each against all the older ones.
 pub fn judge(recipe: Recipe, age: Size, stride: Count = 1) -> Verdict {
@@ -25,7 +25,7 @@ pub fn judge(recipe: Recipe, age: Size, stride: Count = 1) -> Verdict {
   for step in 1..=age {
     if (age - step) % stride == 0 {
       faces = mesh.faces.filter(face => face.step == step).map(face => corners_of(mesh, face))
-      verdict.add_step(faces, slabs[step].walls, slabs[..step], margin_at(rims[step]))
+      verdict.add_step(faces, slabs[step].panels, slabs[..step], margin_at(rims[step]))
     }
   }
 
@@ -85,14 +85,14 @@ fn is_on(point: Vector, triangles: [Triangle], margin: F64) -> Bool {
   triangles.any(t => distance_to(point, t) <= margin)
 }
 
-fn slab_of(walls: List<Triangle>, ends: List<Triangle>) -> Slab {
-  surface = walls + ends
+fn slab_of(panels: List<Triangle>, ends: List<Triangle>) -> Slab {
+  surface = panels + ends
   var low = surface[0][0], high = surface[0][0]
   for t in surface {
     for corner in t { (low, high) = (low.min(corner), high.max(corner)) }
   }
 
-  Slab { surface, walls, low, high }
+  Slab { surface, panels, low, high }
 }
 
 fn Slab.is_near(self, point: Vector, margin: F64) -> Bool {
@@ -103,15 +103,15 @@ fn Slab.touches(self, point: Vector, margin: F64) -> Bool {
   @is_near(point, margin) and is_on(point, @surface, margin)
 }
 
-// Whether a face lies flat on one of the walls at this point, and doesn't just touch or cross it.
+// Whether a face lies flat on one of the panels at this point, and doesn't just touch or cross it.
 fn Slab.is_coated(self, face: Triangle, point: Vector, margin: F64) -> Bool {
   facing = area_vector(face).normalize_or_zero()
-  @is_near(point, margin) and @walls.any(wall => {
-    whole = area_vector(wall)
-    distance_to(point, wall) <= margin
+  @is_near(point, margin) and @panels.any(panel => {
+    whole = area_vector(panel)
+    distance_to(point, panel) <= margin
       and whole.length() > margin * margin
       and whole.normalize_or_zero().cross(facing).length() < 1e-9
-      and [0, 1, 2].all(i => area_vector([point, wall[i], wall[(i + 1) % 3]]).dot(whole) >= 0.0)
+      and [0, 1, 2].all(i => area_vector([point, panel[i], panel[(i + 1) % 3]]).dot(whole) >= 0.0)
   })
 }
 

@@ -77,9 +77,9 @@ fn swept(order: Order) -> Target {
   // The rim stands upright, so the line to its farthest point gives the way that it faces.
   widest = rim.max_by(point => (point - rim[0]).xz().length()) else panic("a rim has points")
   facing = (widest - rim[0]).cross(vec3(0.0, 1.0, 0.0)).normalize_or_zero()
-  depth = last.walls.sum(t => (t[0] - rim[0]).dot(facing)) / F64(last.walls.size)
+  depth = last.panels.sum(t => (t[0] - rim[0]).dot(facing)) / F64(last.panels.size)
   Target {
-    sheet: sheet_of(slabs.flat_map(slab => slab.walls)),
+    sheet: sheet_of(slabs.flat_map(slab => slab.panels)),
     lid: Lid { slab: last, point: rim[0], inward: facing * depth * 1e-5 },
   }
 }
