@@ -1,16 +1,11 @@
 // The space that a shell has enclosed so far, and trimming a new triangle against it.
 //
-// The space is a row of slabs, one for each step. A slab is bounded by the panels of its step's
-// untrimmed band, and ends at the planes of two rims. No rim ever moves backward, so a slab lies
-// wholly between its two planes, and the only boundary that a new triangle can cross is a panel.
+// The space is a row of slabs, one for each step, so the only boundary that a new triangle can
+// cross is a panel.
 
-import vectors { vec3 }
 import ./numbers { Vector }
+import ./slab { Slab }
 import ./triangle { Box, Piece, Plane, Triangle, middle_of, whole_piece }
-import ./panels { Panels }
-
-// Both planes face the way that the shell grows.
-type Slab { back: Plane, front: Plane, box: Box, panels: Panels }
 
 // A box around each run of slabs lets a search skip most of a long shell.
 internal type Interior { slabs: List<Slab> = [], run_boxes: List<Box> = [] }
@@ -47,12 +42,11 @@ internal type Trimmed = whole | pieces(List<Piece>)
 internal fn Interior.new() -> Interior { Interior {} }
 
 internal fn Interior.add_slab(edit self, back: Plane, front: Plane, take band: List<Triangle>) {
-  panels = Panels(band)
-  box = panels.box
+  slab = Slab(back, front, band)
   if @slabs.size % run_length == 0 { @run_boxes.push(Box.empty()) }
   edit run_box = @run_boxes[@slabs.size / run_length]
-  run_box = run_box.union(box)
-  @slabs.push(Slab { back, front, box, panels })
+  run_box = run_box.union(slab.box)
+  @slabs.push(slab)
 }
 
 // Returns what's left of each triangle outside the interior. A part that lies on the interior's
@@ -223,42 +217,4 @@ fn Interior.encloses(
   }
 
   false
-}
-
-// Rims stand upright, so a line straight up from a point can only leave a slab through its panels.
-fn Slab.encloses(self, point: Vector, tolerance: F64, edit found: List<Int>) -> Bool {
-  if not @box.contains_point(point) { return false }
-
-  // A thin, slanted slab takes up little of its box.
-  if @back.height_of(point) < -tolerance or @front.height_of(point) > tolerance { return false }
-
-  // The margin is well under a nudge, so it can't take a point back through a panel.
-  start = @off_ends(point, tolerance / 8.0)
-  top = vec3(start.x, @box.high.y, start.z)
-  line = Triangle { a: start, b: top, c: top }
-  @panels.find(line, Box { low: start, high: top }, tolerance, edit found)
-  found.sum(panel => @panels.triangles[panel].crossing_above(start)) != 0
-}
-
-// Moves a point that's on one of the ends just inside it. A line up an end would pass some of the
-// panels' edges on one side and some on the other, as rounding had it.
-fn Slab.off_ends(self, point: Vector, margin: F64) -> Vector {
-  if @back.height_of(point).abs() < margin { return point + @back.normal * 2 * margin }
-  if @front.height_of(point).abs() < margin { return point - @front.normal * 2 * margin }
-  point
-}
-
-// If this is false, a shape with this footprint and box at most stands on one of the slab's ends.
-// Most calls end at the box, so without `inline`, growing takes 8% longer.
-inline fn Slab.may_overlap(self, footprint: [Vector], box: Box, tolerance: F64) -> Bool {
-  @box.intersects(box)
-    and (footprint.any(corner => @back.height_of(corner) > tolerance)
-      or lies_in(@back, footprint, tolerance))
-    and (footprint.any(corner => @front.height_of(corner) < -tolerance)
-      or lies_in(@front, footprint, tolerance))
-}
-
-// A shape that lies flat between two slabs reaches into neither, but it's inside the interior.
-fn lies_in(plane: Plane, footprint: [Vector], tolerance: F64) -> Bool {
-  footprint.all(corner => plane.height_of(corner).abs() <= tolerance)
 }

@@ -1,5 +1,5 @@
 import math { tau }
-import vectors { Vec2, vec2 }
+import vectors { Vec2, vec2, vec3 }
 
 fn square_tube(slabs: Int = 40) -> Interior {
   tube([vec2(0.0, 0.0), vec2(2.0, 0.0), vec2(2.0, 2.0), vec2(0.0, 2.0)], slabs: slabs)

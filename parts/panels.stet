@@ -1,7 +1,9 @@
 // The panels of one slab, which are the triangles of its untrimmed band, and finding those that a
 // newer triangle may meet.
 
+import vectors { vec3 }
 import extra/space/bvh
+import ./numbers { Vector }
 import ./strip { Strip }
 import ./triangle { Box, Triangle }
 
@@ -40,6 +42,16 @@ internal fn Panels.find(self, probe: Triangle, box: Box, tolerance: F64, edit fo
       found.sort_by_int(panel => ranks[panel])
     }
   }
+}
+
+// Fills `found` with the panels that may be straight above a point.
+internal fn Panels.find_above(self, point: Vector, tolerance: F64, edit found: List<Int>) {
+  top = vec3(point.x, @box.high.y, point.z)
+
+  // A probe is only ever tested for a gap between it and a strip, which needs no area. So a
+  // triangle with two equal corners can stand in for the line.
+  line = Triangle { a: point, b: top, c: top }
+  @find(line, Box { low: point, high: top }, tolerance, edit found)
 }
 
 fn is_tangled(triangles: [Triangle], tree: bvh.Tree) -> Bool {

@@ -1,6 +1,4 @@
 import math { tau }
-import vectors { vec3 }
-import ./numbers { Vector }
 import ./triangle { Piece, whole_piece }
 
 const tolerance = 1e-9
@@ -73,7 +71,9 @@ test "a strip finds the panels that cut a triangle or lie flat under it, in a tr
 test "a strip finds each panel that's straight above a point" (rib: Rib, spot: Spot) {
   (panels, start) = (rib.panels(), point_at(spot))
   top = vec3(start.x, 4.0, start.z)
-  (by_strip, by_tree) = both_ways(panels, Triangle { a: start, b: top, c: top })
+  (_, by_tree) = both_ways(panels, Triangle { a: start, b: top, c: top })
+  var by_strip = List<Int>()
+  panels.find_above(start, tolerance, edit by_strip)
   expect by_strip.filter(panel => panels.triangles[panel].crossing_above(start) != 0)
     == by_tree.filter(panel => panels.triangles[panel].crossing_above(start) != 0)
 }
