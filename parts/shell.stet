@@ -13,6 +13,7 @@ import ./pigment { Stain, color_at }
 import ./recipe { CannotGrow, Recipe }
 import ./solid { CannotMakeSolid, Fill, Solid }
 import ./triangle { Plane }
+import ./trimming { trim }
 
 // When trimming, points closer than this fraction of the shell's size count as touching. It's far
 // above rounding error, and far below the finest detail that a recipe may have.
@@ -232,7 +233,7 @@ fn Lip.advance(edit self, step: Size, vertex_count: Size) -> Patch fails CannotG
   panels = band.panels()
   tolerance = closeness * largest_coordinate(band.vertices.map(vertex => vertex.position))
   var patch = Patch(vertex_count, @numbers + List<Size?>.filled(rim.size, none))
-  for i, trimmed in @interior.trim(panels, band.footprint, tolerance) {
+  for i, trimmed in trim(@interior, panels, band.footprint, tolerance) {
     match trimmed {
       :whole => patch.add_whole(band, band.triangles[i])
       :pieces(pieces) => for piece in pieces { patch.add_piece(band, band.triangles[i], piece) }

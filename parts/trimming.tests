@@ -40,7 +40,7 @@ fn Triangle.turned(self, degrees: F64) -> Triangle {
 }
 
 fn left_of(interior: Interior, triangle: Triangle) -> Trimmed {
-  interior.trim([triangle], [triangle.a, triangle.b, triangle.c], 1e-9)[0]
+  trim(interior, [triangle], [triangle.a, triangle.b, triangle.c], 1e-9)[0]
 }
 
 fn area_left(interior: Interior, triangle: Triangle) -> F64 {
