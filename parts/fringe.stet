@@ -4,19 +4,18 @@
 // corner moves. In a crease, where faces bridge the gap, that can change a lot. Lengths are in
 // walls.
 
-import extra/space
-import extra/space/bvh
-import extra/space/shapes
 import ./hole { Hole }
 import ./lattice { spacing }
 import ./skin { Skin }
 import ./triangle { Triangle }
+import ./triangle_tree { TriangleTree }
 
 // The surface may move this far. It's half of the leeway that any wall has.
 const tolerance = 0.05
 
 internal fn is_kept(hole: Hole, undrilled: Skin, drilled: Skin) -> Bool {
-  (before, after) = (faces_across(hole, undrilled), faces_across(hole, drilled))
+  before = TriangleTree(faces_across(hole, undrilled))
+  after = TriangleTree(faces_across(hole, drilled))
   lies_on(hole, before, after) and lies_on(hole, after, before)
 }
 
@@ -29,17 +28,12 @@ fn faces_across(hole: Hole, skin: Skin) -> List<Triangle> {
 }
 
 // It tries each face's corners, the middles of its edges, and its own middle.
-fn lies_on(hole: Hole, faces: [Triangle], others: [Triangle]) -> Bool {
-  tree = bvh.new(others.map(t => space.Bounds.from_points([t.a, t.b, t.c])))
-  faces.all(t => {
+fn lies_on(hole: Hole, faces: TriangleTree, others: TriangleTree) -> Bool {
+  faces.triangles.all(t => {
     middles = [t.a.mix(t.b, 0.5), t.b.mix(t.c, 0.5), t.c.mix(t.a, 0.5), (t.a + t.b + t.c) / 3]
     ([t.a, t.b, t.c][..] + middles).all(point => {
       if not (1.0 < hole.gap_to(point) < 1.0 + 2.0 * spacing) { return true }
-      found = tree.nearest(point, tolerance, i => {
-        shapes.closest_point_on_triangle(point, others[i].a, others[i].b, others[i].c)
-      })
-
-      found is not none
+      others.nearest_within(point, tolerance) is not none
     })
   })
 }

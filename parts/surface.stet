@@ -2,23 +2,19 @@
 
 import vectors { vec3 }
 import extra/space
-import extra/space/bvh
 import extra/space/shapes
 import ./mesh { Color, Face, Mesh }
 import ./numbers { Vector }
 import ./triangle { Triangle, Weights }
+import ./triangle_tree { Spot, TriangleTree }
 
 internal type Surface {
-  // It's as it was grown. The triangles are its faces, scaled and centered.
+  // It's as it was grown. The tree has its faces, scaled and centered.
   pub readonly mesh: Mesh,
   center: Vector,
   scale: F64,
-  triangles: List<Triangle>,
-  tree: bvh.Tree,
+  tree: TriangleTree,
 }
-
-// A point of the surface, and the number of the face that it's on.
-internal data Spot { position: Vector, face: Size }
 
 // Centers the mesh's box on the origin, and makes its longest side that long.
 internal fn Surface.new(take mesh: Mesh, length: F64) -> Surface {
@@ -32,24 +28,18 @@ internal fn Surface.new(take mesh: Mesh, length: F64) -> Surface {
     Triangle { a: points[a], b: points[b], c: points[c] }
   })
 
-  tree = bvh.new(triangles.map(t => space.Bounds.from_points([t.a, t.b, t.c])))
-  Surface { mesh, center, scale, triangles, tree }
+  Surface { mesh, center, scale, tree: TriangleTree(triangles) }
 }
 
 // Moves a point of the shell as the mesh was moved.
 internal fn Surface.place(self, point: Vector) -> Vector { (point - @center) * @scale }
 
 // Returns how far it reaches from the origin along each axis.
-internal fn Surface.extent(self) -> Vector { @tree.bounds().size() / 2 }
+internal fn Surface.extent(self) -> Vector { @tree.box().size() / 2 }
 
-// Returns none if the surface is farther than `limit`. A small limit makes the search quicker.
+// Returns none if the surface is farther than `limit`.
 internal fn Surface.nearest_within(self, point: Vector, limit: F64) -> Spot? {
-  found = try @tree.nearest(point, limit, face => {
-    triangle = @triangles[face]
-    shapes.closest_point_on_triangle(point, triangle.a, triangle.b, triangle.c)
-  })
-
-  Spot { position: found.point, face: found.item }
+  @tree.nearest_within(point, limit)
 }
 
 internal fn Surface.nearest(self, point: Vector) -> Spot {
@@ -60,7 +50,7 @@ internal fn Surface.step_at(self, spot: Spot) -> Size { @mesh.faces[spot.face].s
 
 // A face's color blends evenly between those of its corners.
 internal fn Surface.color_at(self, spot: Spot) -> Color {
-  weights = weights_of(spot.position, @triangles[spot.face])
+  weights = weights_of(spot.position, @tree.triangles[spot.face])
   var levels = Vector.zero()
   for i, corner in @mesh.faces[spot.face].corners {
     levels += @mesh.vertices[corner].color.levels() * weights.component(i)
