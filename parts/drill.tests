@@ -1,6 +1,7 @@
 import vectors { vec3 }
 import ./lattice { links, tetrahedra }
 import ./mesh { Color, Face, Mesh, Vertex }
+import ./skin { clearance, height_error }
 import ./surface { Surface }
 
 // A square that's 10 wide, and lies where z is 0.
@@ -18,7 +19,7 @@ fn drill_plate(hole: Hole) -> (List<Vector>, List<Vector>) {
   core = plate()
   field = Field(vec3(5.55, 5.55, 0.55), point => core.height_at(point))
   skin = Skin(field, point => core.height_at(point))
-  (_, drilled) = Drill(hole, core, field, skin).finish()
+  (_, drilled) = Drill(hole, core, Body(field, skin)).finish()
   (skin.points.map(point => point.position), drilled.points.map(point => point.position))
 }
 
@@ -65,6 +66,6 @@ test "an edge is a feather just if the hole is nearly flat to the plate" {
   core = plate()
   field = Field(vec3(5.55, 5.55, 0.55), point => core.height_at(point))
   skin = Skin(field, point => core.height_at(point))
-  drill = Drill(Hole { from: -slant, to: slant, width: 1.0 }, core, field, skin)
+  drill = Drill(Hole { from: -slant, to: slant, width: 1.0 }, core, Body(field, skin))
   expect drill.leaves_feather_edge() == is_feather
 }

@@ -1,7 +1,8 @@
 import vectors { vec3 }
 import extra/space/shapes { closest_point_on_segment }
+import ./field { Field }
 import ./lattice { tetrahedra }
-import ./skin { clearance, height_error }
+import ./skin { Skin, clearance, height_error }
 
 type Tenths = Int where -9 <= it <= 9
 
@@ -19,7 +20,8 @@ fn Pose.hangs(self, height_at: fn(Vector) -> F64) -> Bool {
   axes = [along, across, along.cross(across)]
   middle = vector_of(@place) * spacing
   field = Field(vec3(4.0, 4.0, 4.0), point => height_at(in_axes(point - middle, axes)))
-  has_hanging_part(field, Skin(field, point => height_at(in_axes(point - middle, axes))))
+  skin = Skin(field, point => height_at(in_axes(point - middle, axes)))
+  has_hanging_part(Body(field, skin))
 }
 
 fn in_axes(point: Vector, axes: [Vector; 3]) -> Vector {
@@ -67,6 +69,7 @@ test "the ball only rolls where one that's nine tenths of a wall wide would clea
   corners = tetrahedra[each(0..6)].map(corner => links[corner].position())
   middle = (corners[0] + corners[1] + corners[2] + corners[3]) / 4
   radius = (corners[each(0..4)] - middle).length()
+  room = Ball.rolling.radius
   expect (room.powi(2) - (spacing / 2.0).powi(2) - radius.powi(2)).sqrt() > 0.45
   expect room < reach - height_error - clearance and radius <= longest_push
   expect reach - (room - longest_push) < ((room - longest_push).powi(2) - radius.powi(2)).sqrt()

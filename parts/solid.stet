@@ -4,6 +4,7 @@
 // here are in walls, until the vertices are made.
 
 import vectors { vec3 }
+import ./body { Body }
 import ./bridge
 import ./core { Core, reach }
 import ./drill { Drill }
@@ -102,7 +103,7 @@ fn drilled(hole: Hole, core: Core, field: Field, skin: Skin, wall: F64) -> Mesh
     fail :hole_misses
   }
 
-  drill = Drill(hole, core, field, skin)
+  drill = Drill(hole, core, Body(field, skin))
   if bridge.is_left_by(hole, core, skin) or drill.leaves_feather_edge() {
     fail :hole_leaves_thin_part
   }
@@ -110,7 +111,7 @@ fn drilled(hole: Hole, core: Core, field: Field, skin: Skin, wall: F64) -> Mesh
   (drilled_field, drilled_skin) = drill.finish()
   if not drilled_skin.is_one_piece() { fail :hole_cuts_apart }
   if not fringe.is_kept(hole, skin, drilled_skin) { fail :hole_leaves_thin_part }
-  if joints.has_hanging_part(drilled_field, drilled_skin) { fail :hole_leaves_thin_part }
+  if joints.has_hanging_part(Body(drilled_field, drilled_skin)) { fail :hole_leaves_thin_part }
   colored(drilled_skin, core, drill, wall)
 }
 
