@@ -24,7 +24,7 @@ const splits = 5
 type Sample { position: Vector, normal: Vector, away: Vector }
 
 // The skin is that of the undrilled solid.
-internal fn is_left_by(hole: Hole, core: Core, skin: Skin) -> Bool {
+internal fn leaves_thin_bridge(hole: Hole, core: Core, skin: Skin) -> Bool {
   skin.triangles.any(corners => {
     gap = hole.gap_to(skin.points[corners[0]].position)
     if not (-spacing < gap < least_gap + spacing) { return false }

@@ -23,7 +23,12 @@ const keep_out = margin + reach
 // left.
 const overhang = 0.03
 
-internal type Drill { hole: Hole, core: read Core, undrilled: Body, edge_centers: Cloud }
+internal type Drill {
+  pub readonly hole: Hole,
+  pub readonly core: read Core,
+  undrilled: Body,
+  edge_centers: Cloud,
+}
 
 internal fn Drill.new(hole: Hole, core: Core, take undrilled: Body) -> Drill {
   // These start under each point of the skin whose ball might reach a point that the hole changes.

@@ -5,19 +5,17 @@
 
 import vectors { vec3 }
 import ./body { Body }
-import ./bridge
 import ./core { Core, reach }
 import ./drill { Drill }
 import ./field { Field }
-import ./fringe
 import ./hole { Hole }
-import ./joints
 import ./lattice { Node }
 import ./lid { Lid }
 import ./mesh { Face, Mesh, Vertex }
 import ./recipe { Recipe }
 import ./skin { Skin }
 import ./surface { Surface }
+import ./thinness { is_thin_after_drilling, is_thin_before_drilling }
 
 // The mesh is in millimeters, and the volume is in cubic millimeters.
 pub data Solid { mesh: Mesh, volume: F64 }
@@ -104,14 +102,11 @@ fn drilled(hole: Hole, core: Core, field: Field, skin: Skin, wall: F64) -> Mesh
   }
 
   drill = Drill(hole, core, Body(field, skin))
-  if bridge.is_left_by(hole, core, skin) or drill.leaves_feather_edge() {
-    fail :hole_leaves_thin_part
-  }
+  if is_thin_before_drilling(drill, skin) { fail :hole_leaves_thin_part }
 
   (drilled_field, drilled_skin) = drill.finish()
   if not drilled_skin.is_one_piece() { fail :hole_cuts_apart }
-  if not fringe.is_kept(hole, skin, drilled_skin) { fail :hole_leaves_thin_part }
-  if joints.has_hanging_part(Body(drilled_field, drilled_skin)) { fail :hole_leaves_thin_part }
+  if is_thin_after_drilling(hole, skin, drilled_skin, drilled_field) { fail :hole_leaves_thin_part }
   colored(drilled_skin, core, drill, wall)
 }
 
