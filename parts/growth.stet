@@ -7,7 +7,7 @@ import ./opening { Point }
 pub type Turn = F64 where 0.0 <= it <= max_turn
 pub type StepsPerTurn = Int where it >= 4
 
-// The most degrees that one step may turn. Up to here, `inner_limit` keeps the rim moving forward.
+// The most degrees that one step may turn. Up to here, the pillar keeps the rim moving forward.
 pub const max_turn = 90.0
 
 // What one step does to the opening. Lengths are in the drawing's units, and grow as it widens.
@@ -61,20 +61,9 @@ internal fn Growth.frame_at(self, time: F64) -> Frame {
   }
 }
 
-// Returns the x at which the opening is pressed flat, so that it all moves forward in a step that
-// lasts `pace`. No step of the shell lasts longer than `fastest`.
-internal fn Growth.inner_limit(self, pace: F64, fastest: F64) -> F64 {
-  if @turn == 0.0 { return -F64.infinity() }
-
-  // This is safe in every step, so a shell that widens slowly has an even pillar through its
-  // spurts.
-  steady = -0.95 * @advance / @turn.to_radians() / @widening.pow(fastest)
-  min(steady, 0.9 * @standstill(pace))
-}
-
-// Returns the x of a point that a step leaves in the plane of the rim before. Any farther in, and
-// it would move backward.
-fn Growth.standstill(self, pace: F64) -> F64 {
+// Returns the x of a point that a step of this pace leaves in the plane of the rim before. Any
+// farther in, and it would move backward.
+internal fn Growth.standstill(self, pace: F64) -> F64 {
   gain = level_path(@widening.ln(), @turn.to_radians(), pace).x / @widening.pow(pace)
   -@advance * gain / direction(@turn * pace).y
 }

@@ -49,15 +49,6 @@ test "a twist turns the opening counterclockwise" {
   expect (point - vec2(0.0, 1.0)).length() < 1e-12
 }
 
-test "a point at the inner limit stays between the openings before and after it" {
-  pace = each(1.0, 3.0)
-  growth = Growth { advance: 0.2, widening: each(1.0, 1.01, 1.5), turn: each(0.5, 12.0, 30.0) }
-  point = vec2(growth.inner_limit(pace, each(pace, 3.0)), 0.0)
-  (before, after) = (growth.frame_at(5.0), growth.frame_at(5.0 + pace))
-  expect (after.place(point) - before.center).dot(before.forward) > 0.0
-  expect (before.place(point) - after.center).dot(after.forward) < 0.0
-}
-
 test "a coil's opening turns about a point at its radius, however fast it widens" {
   growth = Growth.coil(36, widening: each(1.0, 5.0), radius: 2.0)
   pivot = vec2(-2.0, 0.0)

@@ -6,7 +6,8 @@ import ./mesh { Color }
 import ./numbers { Vector, is_within, max_coordinate, largest_coordinate }
 import ./opening { Opening }
 import ./pigment { Pigment }
-import ./sculpture { Ribs, Spines, Spurts }
+import ./pillar { pillar_at }
+import ./sculpture { Ribs, Spines, Spurts, fastest_pace }
 
 pub data Recipe {
   opening: Opening,
@@ -42,8 +43,7 @@ pub fn Recipe.rim_at(self, step: Size) -> List<Vector> fails CannotGrow {
     every point in result { is_within(point, 1e30) }
   }
 
-  fastest = @spurts?.pace else 1.0
-  if @growth.turn * fastest > max_turn { fail :turns_too_fast }
+  if @growth.turn * fastest_pace(@spurts) > max_turn { fail :turns_too_fast }
 
   time = @time_at(step)
   frame = @growth.frame_at(time)
@@ -51,10 +51,10 @@ pub fn Recipe.rim_at(self, step: Size) -> List<Vector> fails CannotGrow {
   var outline = @opening.points.map(point => point * scale)
   for spines in @spines { spines.push_out(@opening, step, edit outline) }
 
-  inner_limit = @growth.inner_limit(@spurts?.pace_at(step) else 1.0, fastest)
+  pillar = pillar_at(@growth, @spurts, step)
   rim = outline.map(drawn => {
     point = @growth.twisted(drawn, time)
-    frame.place(vec2(max(point.x, inner_limit), point.y))
+    frame.place(vec2(max(point.x, pillar), point.y))
   })
 
   if not rim.all(point => point.is_finite()) or largest_coordinate(rim) > max_coordinate {

@@ -40,9 +40,13 @@ internal fn Spurts.time_gained(self, step: Size) -> F64 {
 }
 
 // Returns how many steps' worth of growing this one step does.
-internal fn Spurts.pace_at(self, step: Size) -> F64 {
-  if step > 0 and @rhythm.phase(step) is not none { @pace } else { 1.0 }
+internal fn pace_at(spurts: Spurts?, step: Size) -> F64 {
+  given = spurts else return 1.0
+  if step > 0 and given.rhythm.phase(step) is not none { given.pace } else { 1.0 }
 }
+
+// No step of the shell does more growing than this.
+internal fn fastest_pace(spurts: Spurts?) -> F64 { spurts?.pace else 1.0 }
 
 // Moves the points of `outline`, which are the opening's, to where this step has them.
 internal fn Spines.push_out(self, opening: Opening, step: Size, edit outline: [Point]) {
