@@ -3,7 +3,7 @@
 import vectors { vec3 }
 import extra/space
 import extra/space/shapes
-import ./mesh { Color, Face, Mesh }
+import ./mesh { Color, Mesh }
 import ./numbers { Vector }
 import ./triangle { Triangle, Weights }
 import ./triangle_tree { Spot, TriangleTree }

@@ -1,4 +1,4 @@
-import ./mesh { Vertex }
+import ./mesh { Face, Vertex }
 
 // A rectangle that's 8 long, and goes from black at its low end to red at its high one.
 fn strip(width: F64) -> Surface {

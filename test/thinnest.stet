@@ -1,20 +1,18 @@
 // Makes solids with the thinnest wall that their size allows, which have the most faces.
 
-import shells { Growth, Opening, Recipe, Shell }
+import shells { Shell }
 import specimens { Specimen }
-import vectors { vec2 }
 import ../tests/model/closed { flaw_of }
 import ../tests/model/stl { read_stl }
 import ../tests/model/walls { Order, wall_fault_of }
+import ../tests/recipes { square_tube }
 
 // The model of the wall is slow, so it judges one face in this many.
 const stride = 101
 
 fn main() -> u8 {
-  square = Opening.polygon([vec2(5.0, 5.0), vec2(-5.0, 5.0), vec2(-5.0, -5.0), vec2(5.0, -5.0)])
-  tube = Recipe { opening: square, growth: Growth { advance: 1.0 } }
   orders = [
-    Order { recipe: tube, age: 35, size: 30.0, wall: 0.3, fill: :hollow },
+    Order { recipe: square_tube(), age: 35, size: 30.0, wall: 0.3, fill: :hollow },
     Order { recipe: Specimen.murex.recipe(), age: 620, size: 1000.0, wall: 10.0, fill: :filled },
   ]
 

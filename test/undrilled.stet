@@ -1,13 +1,12 @@
 // Checks that a solid with no hole has its recorded faces, volume and checksum.
 
-import shells { Fill, Growth, Opening, Recipe, Shell }
+import shells { Fill, Shell }
 import specimens { Specimen }
-import vectors { vec2 }
 import ../tests/model/checksum { checksum_of }
+import ../tests/recipes { square_tube }
 
 fn main() -> u8 {
-  square = Opening.polygon([vec2(5.0, 5.0), vec2(-5.0, 5.0), vec2(-5.0, -5.0), vec2(5.0, -5.0)])
-  var tube = Shell(Recipe { opening: square, growth: Growth { advance: 1.0 } })
+  var tube = Shell(square_tube())
   var snail = Shell(Specimen.snail.recipe())
   tube.grow_to(35)
   snail.grow_to(520)

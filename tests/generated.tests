@@ -4,10 +4,9 @@
 import math { tau }
 import vectors { vec2, vec3 }
 import ../shells {
-  AtLeastOne, Color, Fill, Finite, Gland, Growth, Hole, Mesh, Opening, Pigment, Point, Positive,
-  Recipe, Rhythm, Ribs, Shell, Solid, Spines, Spurts, StepsPerTurn, Vector, Waves, grow, to_stl,
+  AtLeastOne, Color, Fill, Finite, Growth, Hole, Mesh, Opening, Pigment, Point, Positive, Recipe,
+  Rhythm, Ribs, Shell, Solid, Spines, Spurts, StepsPerTurn, Vector, Waves, grow, to_stl,
 }
-import ./helpers { rectangle }
 import ./model/closed { flaw_of }
 import ./model/holes { hole_fault_of }
 import ./model/joints { has_hanging_part }
@@ -17,6 +16,7 @@ import ./model/stl { read_stl }
 import ./model/triangles { area_vector, corners_of }
 import ./model/trimming { judge }
 import ./model/walls { Order, wall_fault_of }
+import ./recipes { rectangle }
 
 type Outline = oval | square | wedge | crescent
 type Notch = Int where 0 <= it <= 4

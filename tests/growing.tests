@@ -1,7 +1,7 @@
 import vectors { vec2, vec3 }
 import ../shells { Growth, Opening, Recipe, Rhythm, Ribs, Shell, Spurts, grow }
-import ./helpers { rectangle }
 import ./model/triangles { area_vector, corners_of }
+import ./recipes { rectangle }
 
 fn horn() -> Recipe {
   Recipe {

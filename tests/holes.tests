@@ -1,9 +1,10 @@
 import vectors { vec3 }
-import ../shells { Color, Fill, Gland, Growth, Hole, Opening, Pigment, Recipe, Rhythm, Ribs, Solid }
-import ./helpers { grown, tube }
+import ../shells { Color, Fill, Gland, Growth, Hole, Opening, Pigment, Recipe, Rhythm, Solid }
+import ./helpers { grown }
 import ./model/closed { flaw_of, holds }
 import ./model/holes { HoleFault, hole_fault_of }
 import ./model/triangles { corners_of }
+import ./recipes { neck, needle, square_tube }
 
 type Place = (F64, F64, F64)
 
@@ -24,16 +25,16 @@ fn held(solid: Solid, places: [Place]) -> List<Place> {
 
 test "the cross hole goes through both walls of the hollow tube" {
   set_time_limit(120s)
-  solid = solid_of(tube(), :hollow, cross_hole)
+  solid = solid_of(square_tube(), :hollow, cross_hole)
   expect held(solid, [(5.0, 1.7, 10.0), (-5.0, 0.0, 8.3)]).size == 2
   expect held(solid, [(5.0, 0.0, 10.0), (-5.0, 0.0, 10.0), (5.0, 1.45, 10.0), (0.0, 2.0, 10.0)])
     == []
-  expect 14.0 <= solid_of(tube(), :hollow, none).volume - solid.volume <= 23.0
+  expect 14.0 <= solid_of(square_tube(), :hollow, none).volume - solid.volume <= 23.0
 }
 
 test "a hole from the hollow tube's middle goes through one wall" {
   set_time_limit(120s)
-  solid = solid_of(tube(), :hollow, Hole { ..cross_hole, from: vec3(0.0, 0.0, 10.0) })
+  solid = solid_of(square_tube(), :hollow, Hole { ..cross_hole, from: vec3(0.0, 0.0, 10.0) })
   expect held(solid, [(-5.0, 0.0, 10.0), (5.0, 0.0, 10.0)]) == [(-5.0, 0.0, 10.0)]
 }
 
@@ -44,7 +45,7 @@ test "the filled tube stays filled around the cross hole, whose side has colors 
     glands: [Gland { rhythm: Rhythm { period: 1, start: 18 } }],
   }
 
-  recipe = Recipe { ..tube(), color: Color.hex(0xffffff), pigments: [black] }
+  recipe = Recipe { ..square_tube(), color: Color.hex(0xffffff), pigments: [black] }
   solid = solid_of(recipe, :filled, cross_hole)
   expect held(solid, [(0.0, 1.7, 10.0), (0.0, 0.0, 0.0)]).size == 2
   expect held(solid, [(0.0, 0.0, 10.0), (0.0, 1.45, 10.0)]) == []
@@ -65,16 +66,13 @@ test "the filled tube stays filled around the cross hole, whose side has colors 
 
 test "a peg's hole has a round bottom" {
   set_time_limit(120s)
-  solid = solid_of(tube(), :filled, hole(2.0, (0.0, 0.0, 25.0), (0.0, 0.0, 12.0)))
+  solid = solid_of(square_tube(), :filled, hole(2.0, (0.0, 0.0, 25.0), (0.0, 0.0, 12.0)))
   expect held(solid, [(0.0, 0.0, 10.8), (1.2, 0.0, 15.0), (0.8, 0.0, 11.2)]).size == 3
   expect held(solid, [(0.0, 0.0, 20.0), (0.0, 0.0, 11.05)]) == []
 }
 
 // At age 35, the wall seals its neck, which is at about z = 0.
-fn necked_tube() -> Recipe {
-  ribs = Ribs { rhythm: Rhythm { period: 100, lasts: 9, start: 11 }, height: -0.95 }
-  Recipe { ..tube(), ribs: [ribs] }
-}
+fn necked_tube() -> Recipe { Recipe { ..square_tube(), ribs: [neck(-0.95)] } }
 
 test "a filled pocket stays filled around a hole" {
   set_time_limit(120s)
@@ -87,14 +85,14 @@ test "the narrowest hole and the widest go through a block, from the farthest en
   set_time_limit(300s)
   width = each(1.0, 10.25)
   across = hole(width, (-41.0, 0.0, 10.0), (41.0, 0.0, 10.0))
-  solid = grown(tube(), 5).solid_at(5, size: 41.0, wall: 1.0, fill: :filled, hole: across)
+  solid = grown(square_tube(), 5).solid_at(5, size: 41.0, wall: 1.0, fill: :filled, hole: across)
   inside = (0.0, width / 2.0, 10.0)
   beside = (0.0, width / 2.0 + 0.1, 10.0)
   expect held(solid, [inside, beside]) == [beside]
 }
 
 test "a hole's numbers are refused if they're out of range" {
-  block = grown(tube(), 5)
+  block = grown(square_tube(), 5)
   (nan, infinity) = (0.0 / 0.0, F64.infinity())
   for width in [0.99, 10.26, nan, infinity, 0.0, -3.0] {
     across = hole(width, (-41.0, 0.0, 10.0), (41.0, 0.0, 10.0))
@@ -122,7 +120,7 @@ test "of several wrong numbers, the reason is the first of size, wall, width and
     (41.0, 1.0, 3.0, "the hole's ends must differ, and have no coordinate beyond the size"),
   )
 
-  shell = grown(tube(), 35)
+  shell = grown(square_tube(), 35)
   dot = hole(width, (0.0, 0.0, 10.0), (0.0, 0.0, 10.0))
   printed = "{shell.solid_at(35, size, wall, hole: dot).volume}" catch refusal { "{refusal}" }
   expect printed == reason
@@ -135,7 +133,7 @@ test "a hole that misses is refused, whether it's in the hollow or outside" {
     hole(3.0, (20.0, 0.0, 0.0), (20.0, 0.0, 10.0)),
   )
 
-  expect solid_of(tube(), :hollow, astray) fails :hole_misses
+  expect solid_of(square_tube(), :hollow, astray) fails :hole_misses
 }
 
 test "a hole with no way out is refused" {
@@ -145,21 +143,20 @@ test "a hole with no way out is refused" {
 }
 
 test "a hole that cuts a needle in two, or swallows it, is refused" {
-  needle =
-    grown(Recipe { opening: Opening.ellipse(1.0, 1.0, 3), growth: Growth { advance: 1e3 } }, 1)
+  shell = grown(needle(), 1)
   cut = each(
     hole(2.0, (-5.0, 0.0, 0.0), (5.0, 0.0, 0.0)),
     hole(2.0, (0.0, 0.0, -6.0), (0.0, 0.0, 6.0)),
   )
-  expect needle.solid_at(1, 10.0, 1.0, hole: cut) fails :hole_cuts_apart
-  shorter = needle.solid_at(1, 10.0, 1.0, hole: hole(2.0, (0.0, 0.0, 2.0), (0.0, 0.0, 6.0)))
+  expect shell.solid_at(1, 10.0, 1.0, hole: cut) fails :hole_cuts_apart
+  shorter = shell.solid_at(1, 10.0, 1.0, hole: hole(2.0, (0.0, 0.0, 2.0), (0.0, 0.0, 6.0)))
   expect flaw_of(shorter.mesh) is none and not holds(shorter.mesh, vec3(0.0, 0.0, 1.0))
 }
 
 // A small copy of the tube, whose lip is at z = 8. Its walls are still at ±5. Any hole that's made
 // in it is judged.
 fn short_tube(fill: Fill, drilled: Hole) -> Solid {
-  shell = grown(tube(), 11)
+  shell = grown(square_tube(), 11)
   solid = shell.solid_at(11, size: 17.0, wall: 1.0, fill: fill, hole: drilled)
   expect flaw_of(solid.mesh) is none
   expect hole_fault_of(drilled, 1.0, shell.solid_at(11, 17.0, 1.0, fill).mesh, solid.mesh) is none
@@ -203,7 +200,7 @@ test "a slanted hole is made, unless it's so near to flat that it leaves a feath
   (degrees, is_made) = each((45.0, true), (65.0, true), (74.0, false), (80.0, false))
   (x, y) = (8.0 * degrees.to_radians().cos(), 8.0 * degrees.to_radians().sin())
   slanted = hole(1.0, (5.0 - x, 0.0, 8.0 - y), (5.0 + x, 0.0, 8.0 + y))
-  solid: Solid? = solid_of(tube(), :hollow, slanted) catch :hole_leaves_thin_part { none }
+  solid: Solid? = solid_of(square_tube(), :hollow, slanted) catch :hole_leaves_thin_part { none }
   expect (solid is not none) == is_made
 }
 
@@ -216,7 +213,7 @@ test "the judge sees a hole that's narrower or wider than it should be" {
     (Hole { ..asked, width: 4.0 }, HoleFault.changed_far_away),
   )
 
-  undrilled = grown(tube(), 11).solid_at(11, 17.0, 1.0, :filled)
+  undrilled = grown(square_tube(), 11).solid_at(11, 17.0, 1.0, :filled)
   expect hole_fault_of(asked, 1.0, undrilled.mesh, short_tube(:filled, made).mesh) == fault
 }
 

@@ -2,13 +2,7 @@ import vectors { vec3 }
 import ../shells { Color, Gland, Growth, Opening, Pigment, Recipe, Rhythm, Ribs, Spurts, grow }
 import ./model/looks { looks_of }
 import ./model/triangles { area_vector, corners_of }
-
-fn snail() -> Recipe {
-  Recipe {
-    opening: Opening.ellipse(2.0, 2.4, 7),
-    growth: Growth.coil(9, widening: 1.7, radius: 1.3, drop: 1.5),
-  }
-}
+import ./recipes { coarse_snail, round_tube }
 
 test "a cut face has the winding, the normals and the colors of the face that it was cut from" {
   // The two glands drift opposite ways, so that most faces have three different colors.
@@ -17,8 +11,12 @@ test "a cut face has the winding, the normals and the colors of the face that it
   })
 
   recipe = Recipe {
-    ..snail(),
-    growth: Growth { ..snail().growth, twist: each(0.0, 5.0), is_left_handed: each(false, true) },
+    ..coarse_snail(),
+    growth: Growth {
+      ..coarse_snail().growth,
+      twist: each(0.0, 5.0),
+      is_left_handed: each(false, true),
+    },
     ribs: [Ribs { rhythm: Rhythm { period: 3 }, height: 0.2 }],
     spurts: Spurts { rhythm: Rhythm { period: 5 }, pace: 1.5 },
     pigments,
@@ -51,8 +49,7 @@ test "the normals of a ring-shaped tube point straight away from its middle line
 
 test "a normal points straight out at the crest of a rib, and leans away from it on each side" {
   recipe = Recipe {
-    opening: Opening.ellipse(2.0, 2.0, 8),
-    growth: Growth { advance: 1.0 },
+    ..round_tube(),
     ribs: [Ribs { rhythm: Rhythm { period: 10, start: 3 }, height: 2.0 }],
   }
 

@@ -2,15 +2,10 @@ import vectors { vec2 }
 import ../shells { Color, Gland, Growth, Opening, Pigment, Recipe, Rhythm, Shell, Waves, grow }
 import ./model/looks { ring_colors }
 import ./model/stains { colors_of, levels }
+import ./recipes { round_tube }
 
-// A black tube with 8 points around its rim.
-fn tube(pigments: List<Pigment>) -> Recipe {
-  Recipe {
-    opening: Opening.ellipse(2.0, 2.0, 8),
-    growth: Growth { advance: 1.0 },
-    color: Color.hex(0),
-    pigments,
-  }
+fn black_tube(pigments: List<Pigment>) -> Recipe {
+  Recipe { ..round_tube(), color: Color.hex(0), pigments }
 }
 
 // Returns the amount of red at each point of a ring.
@@ -27,32 +22,34 @@ const red = Color.hex(0xf00000)
 const dab = Gland { width: 0.0, rhythm: Rhythm { period: 1000 } }
 
 test "a steady gland draws a stripe, even across the rim's start" {
-  recipe = tube([Pigment { color: red, glands: [Gland { width: 0.3 }] }])
+  recipe = black_tube([Pigment { color: red, glands: [Gland { width: 0.3 }] }])
   expect reds(recipe, each(0, 5)) == [240, 240, 0, 0, 0, 0, 0, 240]
 }
 
 test "a gland with a rhythm draws bands" {
   recipe =
-    tube([Pigment { color: red, glands: [Gland { rhythm: Rhythm { period: 3, start: 1 } }] }])
+    black_tube([Pigment { color: red, glands: [Gland { rhythm: Rhythm { period: 3, start: 1 } }] }])
   expect reds(recipe, each(1, 4)) == List<u8>.filled(8, 240)
   expect reds(recipe, each(0, 2, 3)) == List<u8>.filled(8, 0)
 }
 
 test "copies are evenly spaced, and drift together" {
-  recipe = tube([Pigment { color: red, glands: [Gland { width: 0.0, copies: 2, drift: -0.125 }] }])
+  recipe =
+    black_tube([Pigment { color: red, glands: [Gland { width: 0.0, copies: 2, drift: -0.125 }] }])
   expect reds(recipe, 0) == [240, 0, 0, 0, 240, 0, 0, 0]
   expect reds(recipe, 1) == [0, 0, 0, 240, 0, 0, 0, 240]
 }
 
 test "a gland that's too narrow to reach a point colors the nearest one" {
-  recipe = tube([Pigment { color: red, glands: [Gland { place: each(0.05, 0.95), width: 0.01 }] }])
+  recipe =
+    black_tube([Pigment { color: red, glands: [Gland { place: each(0.05, 0.95), width: 0.01 }] }])
   expect reds(recipe, 0) == [240, 0, 0, 0, 0, 0, 0, 0]
 }
 
 test "a copy that's halfway across the rim's last side isn't lost" {
   glands = [Gland { place: 0.15, width: 0.0, copies: 5 }]
   recipe = Recipe {
-    ..tube([Pigment { color: red, glands }]),
+    ..black_tube([Pigment { color: red, glands }]),
     opening: Opening.ellipse(2.0, 2.0, 10),
   }
 
@@ -62,46 +59,51 @@ test "a copy that's halfway across the rim's last side isn't lost" {
 
 test "a stripe whose edges are on points of the rim is the same on both sides" {
   glands = [Gland { width: 0.5 }]
-  recipe = Recipe { ..tube([Pigment { color: red, glands }]), opening: Opening.ellipse(2.2, 1.7) }
+  recipe = Recipe {
+    ..black_tube([Pigment { color: red, glands }]),
+    opening: Opening.ellipse(2.2, 1.7),
+  }
+
   ring = reds(recipe, 0)
   expect ring[1..] == ring[1..].reversed()
 }
 
 test "a stripe that stops just short of a point leaves it clean" {
-  recipe = tube([Pigment { color: red, glands: [Gland { width: 0.25 - 1e-7 }] }])
+  recipe = black_tube([Pigment { color: red, glands: [Gland { width: 0.25 - 1e-7 }] }])
   expect reds(recipe, 0) == [240, 0, 0, 0, 0, 0, 0, 0]
 }
 
 test "far more copies than points cover the rim, and take no longer" {
-  recipe = tube([Pigment { color: red, glands: [Gland { width: 0.0, copies: 1 << 54 }] }])
+  recipe = black_tube([Pigment { color: red, glands: [Gland { width: 0.0, copies: 1 << 54 }] }])
   expect reds(recipe, 1) == List<u8>.filled(8, 240)
 }
 
 test "pigment spreads both ways along the rim" {
-  recipe = tube([Pigment { color: red, glands: [dab], spread: 1.0, fade: 0.0 }])
+  recipe = black_tube([Pigment { color: red, glands: [dab], spread: 1.0, fade: 0.0 }])
   expect reds(recipe, 1) == [80, 80, 0, 0, 0, 0, 0, 80]
   expect reds(recipe, 60) == List<u8>.filled(8, 30)
 }
 
 test "pigment fades from ring to ring" {
-  recipe = tube([Pigment { color: red, glands: [dab], fade: 0.5 }])
+  recipe = black_tube([Pigment { color: red, glands: [dab], fade: 0.5 }])
   for step, expected in [240, 120, 60, 30] { expect reds(recipe, step)[0] == expected }
 }
 
 test "a later pigment covers an earlier one" {
   over = Pigment { color: Color.hex(0x100000), glands: [dab], fade: 0.5 }
-  recipe = tube([Pigment { color: red, glands: [Gland {}] }, over])
+  recipe = black_tube([Pigment { color: red, glands: [Gland {}] }, over])
   expect reds(recipe, 0)[..2] == [16, 240] and reds(recipe, 1)[..2] == [128, 240]
 }
 
 test "a pigment with no source colors nothing" {
-  expect grow(tube([Pigment { color: red, spread: 0.5, fade: 0.1 }]), 5) == grow(tube([]), 5)
+  expect grow(black_tube([Pigment { color: red, spread: 0.5, fade: 0.1 }]), 5)
+    == grow(black_tube([]), 5)
 }
 
 test "a vertex made by trimming has the color of the stripe that it's in" {
   // The inner half of the rim, which is all that the older turn reaches, is red.
   recipe = Recipe {
-    ..tube([Pigment { color: red, glands: [Gland { place: 0.5, width: 0.6 }] }]),
+    ..black_tube([Pigment { color: red, glands: [Gland { place: 0.5, width: 0.6 }] }]),
     growth: Growth.coil(9, widening: 2.0, radius: 2.2),
   }
 
@@ -115,7 +117,7 @@ test "a vertex made by trimming has the color of the stripe that it's in" {
 }
 
 fn wavy(chance: F64, seed: Int) -> Recipe {
-  tube([Pigment { color: red, waves: Waves { chance, seed } }])
+  black_tube([Pigment { color: red, waves: Waves { chance, seed } }])
 }
 
 test "a wave colors one point, and then its neighbors" {
@@ -132,7 +134,7 @@ test "a wave colors one point, and then its neighbors" {
 test "waves depend on their chance and their seed alone" {
   expect grow(wavy(0.3, 1), 30) == grow(wavy(0.3, 1), 30)
   expect grow(wavy(0.3, 1), 30) != grow(wavy(0.3, 2), 30)
-  expect grow(wavy(0.0, 1), 30) == grow(tube([]), 30)
+  expect grow(wavy(0.0, 1), 30) == grow(black_tube([]), 30)
 }
 
 fn has_model_colors(recipe: Recipe, last: Size) -> Bool {
@@ -187,7 +189,7 @@ test "every ring has the model's colors, on a rim whose points are unevenly spac
 ) {
   corners = [vec2(0.0, 0.0), vec2(5.0, 0.0), vec2(5.0, 0.3), vec2(4.1, 0.5), vec2(0.0, 2.0)]
   recipe = Recipe {
-    ..tube([pigment_of(under), pigment_of(over)]),
+    ..black_tube([pigment_of(under), pigment_of(over)]),
     opening: Opening.polygon(corners, 7),
     color: ground,
   }
@@ -215,7 +217,7 @@ test "a gland colors just the points that it reaches or is nearest to, ties incl
   }
 
   pigments = [Pigment { color: red, glands: [gland] }]
-  recipe = Recipe { ..tube(pigments), opening: Opening.ellipse(2.0, 2.0, points) }
+  recipe = Recipe { ..black_tube(pigments), opening: Opening.ellipse(2.0, 2.0, points) }
   for step, ring in ring_colors(recipe, 2 * around) {
     for i, color in ring {
       // Multiplying by `copies` keeps the distance between two of them whole.
@@ -234,12 +236,12 @@ test "pigment keeps to the model for hundreds of steps" {
   }
 
   waves = Waves { chance: 0.01, seed: 5 }
-  recipe = tube([Pigment { color: red, glands: [gland], waves, spread: 0.3, fade: 0.1 }])
+  recipe = black_tube([Pigment { color: red, glands: [gland], waves, spread: 0.3, fade: 0.1 }])
   expect has_model_colors(recipe, 500)
 }
 
 test "a gland that drifts by whole turns stays where it is" {
-  recipe = tube([
+  recipe = black_tube([
     Pigment { color: red, glands: [Gland { place: 0.25, width: 0.0, drift: each(1.0, -1e300) }] },
   ])
   expect reds(recipe, 3) == [0, 0, 240, 0, 0, 0, 0, 0]

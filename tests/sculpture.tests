@@ -1,15 +1,10 @@
 import vectors { vec3 }
 import ../shells { Growth, Opening, Recipe, Rhythm, Ribs, Shell, Spines, Spurts, grow }
-import ./helpers { rectangle }
 import ./model/trimming { judge }
+import ./recipes { rectangle, round_tube }
 
-// A straight tube of radius 1.
-fn tube() -> Recipe {
-  Recipe { opening: Opening.ellipse(2.0, 2.0, 8), growth: Growth { advance: 1.0 } }
-}
-
-fn snail() -> Recipe {
-  Recipe { ..tube(), growth: Growth.coil(11, widening: 1.6, radius: 1.0, drop: 1.4) }
+fn coiled_tube() -> Recipe {
+  Recipe { ..round_tube(), growth: Growth.coil(11, widening: 1.6, radius: 1.0, drop: 1.4) }
 }
 
 // Returns how far one point of the rim is from the tube's middle, at each of the first steps.
@@ -24,7 +19,7 @@ fn radii(recipe: Recipe, point: Size, steps: Size) -> List<F64> {
 
 test "ribs swell the whole rim on each beat" {
   recipe = Recipe {
-    ..tube(),
+    ..round_tube(),
     ribs: [Ribs { rhythm: Rhythm { period: 4, lasts: 3, start: 1 }, height: 0.2 }],
   }
 
@@ -36,30 +31,30 @@ test "grooves and ribs combine" {
     Ribs { rhythm: Rhythm { period: 2 }, height: -0.5 },
     Ribs { rhythm: Rhythm { period: 3 }, height: 0.2 },
   ]
-  expect radii(Recipe { ..tube(), ribs }, 0, 4) == [0.6, 1.0, 0.5, 1.2]
+  expect radii(Recipe { ..round_tube(), ribs }, 0, 4) == [0.6, 1.0, 0.5, 1.2]
 }
 
 test "a spurt takes longer steps, flares, and falls back" {
   spurts = Spurts { rhythm: Rhythm { period: 4, lasts: 2, start: 2 }, pace: 3.0, flare: 0.4 }
-  recipe = Recipe { ..tube(), spurts }
+  recipe = Recipe { ..round_tube(), spurts }
   expect radii(recipe, 0, 7) == [1.0, 1.0, 1.1, 1.4, 1.0, 1.0, 1.1]
   for step, z in [0.0, 1.0, 4.0, 7.0, 8.0, 9.0, 12.0] { expect recipe.rim_at(step)[0].z == z }
 }
 
 test "a spurt widens and turns as that many plain steps would" {
-  hurried = Recipe { ..snail(), spurts: Spurts { rhythm: Rhythm { period: 1 }, pace: 2.0 } }
-  expect hurried.rim_at(5)[0] == snail().rim_at(10)[0]
+  hurried = Recipe { ..coiled_tube(), spurts: Spurts { rhythm: Rhythm { period: 1 }, pace: 2.0 } }
+  expect hurried.rim_at(5)[0] == coiled_tube().rim_at(10)[0]
 }
 
 test "a spurt that would turn more than a quarter in one step is refused" {
-  recipe = Recipe { ..snail(), spurts: Spurts { rhythm: Rhythm { period: 9 }, pace: 3.0 } }
+  recipe = Recipe { ..coiled_tube(), spurts: Spurts { rhythm: Rhythm { period: 9 }, pace: 3.0 } }
   expect Shell(recipe) fails :turns_too_fast
 }
 
 test "ribs and lips are trimmed, and trim the next turn" {
   verdict = judge(
     Recipe {
-      ..snail(),
+      ..coiled_tube(),
       ribs: [Ribs { rhythm: Rhythm { period: 3 }, height: 0.3 }],
       spurts: Spurts { rhythm: Rhythm { period: 7, lasts: 2, start: 3 }, pace: 2.5, flare: 0.4 },
     },
@@ -77,28 +72,29 @@ test "a spine grows to its length and back, and tapers to each side across the r
     length: 2.0,
   }
 
-  recipe = Recipe { ..tube(), spines: [spines] }
+  recipe = Recipe { ..round_tube(), spines: [spines] }
   expect radii(recipe, 0, 5) == [1.0, 1.5, 3.0, 1.5, 1.0]
   expect radii(recipe, each(2..7), 5) == [1.0, 1.0, 1.0, 1.0, 1.0]
 
   side = each(1, 7)
-  expect (recipe.rim_at(2)[side] - tube().rim_at(2)[side] - vec3(0.5, 0.0, 0.0)).length() < 1e-9
+  expect (recipe.rim_at(2)[side] - round_tube().rim_at(2)[side] - vec3(0.5, 0.0, 0.0)).length()
+    < 1e-9
 }
 
 test "a spine with no width still has its full length" {
   spines = Spines { rhythm: Rhythm { period: 2 }, place: 0.3, width: 0.0, length: 2.0 }
-  expect radii(Recipe { ..tube(), spines: [spines] }, 2, 2) == [3.0, 1.0]
+  expect radii(Recipe { ..round_tube(), spines: [spines] }, 2, 2) == [3.0, 1.0]
 }
 
 test "a spine points out of a corner, whichever way the opening was drawn" {
   opening = Opening.polygon(each(rectangle(2.0, 2.0), rectangle(2.0, 2.0).reversed()), 4)
   spines = Spines { rhythm: Rhythm { period: 1 }, place: 0.25, width: 0.1, length: 2.0.sqrt() }
-  tip = Recipe { ..tube(), opening, spines: [spines] }.rim_at(0)[1]
+  tip = Recipe { ..round_tube(), opening, spines: [spines] }.rim_at(0)[1]
   expect (tip.xy() - opening.points[1] * 2).length() < 1e-9
 }
 
 test "an old spine pierces the next turn, which is cut to fit around it" {
-  smooth = Recipe { ..tube(), growth: Growth.coil(11, widening: 1.0, radius: 3.0, drop: 2.5) }
+  smooth = Recipe { ..round_tube(), growth: Growth.coil(11, widening: 1.0, radius: 3.0, drop: 2.5) }
   spines = Spines { rhythm: Rhythm { period: 100, start: 3 }, place: 0.75, width: 0.0, length: 4.0 }
   recipe = Recipe { ..smooth, spines: [spines] }
   verdict = judge(recipe, 16)
@@ -108,6 +104,6 @@ test "an old spine pierces the next turn, which is cut to fit around it" {
 }
 
 test "the very last step that a Size can name is refused like any other that's too far" {
-  recipe = Recipe { ..tube(), spurts: Spurts { rhythm: Rhythm { period: 2 }, pace: 2.0 } }
+  recipe = Recipe { ..round_tube(), spurts: Spurts { rhythm: Rhythm { period: 2 }, pace: 2.0 } }
   expect recipe.rim_at(1 << 56) fails :too_fine
 }

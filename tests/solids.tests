@@ -1,13 +1,13 @@
 import vectors { vec3 }
 import extra/space
 import ../shells {
-  Color, Fill, Gland, Growth, Hole, Mesh, Opening, Pigment, Recipe, Rhythm, Ribs, Shell, Solid,
-  Spurts, Vector,
+  Color, Fill, Gland, Growth, Hole, Opening, Pigment, Recipe, Rhythm, Ribs, Solid, Spurts, Vector,
 }
 import ../specimens { Specimen }
-import ./helpers { grown, tube }
+import ./helpers { grown }
 import ./model/closed { flaw_of, holds, volume_of }
 import ./model/triangles { corners_of }
+import ./recipes { neck, needle, square_tube }
 
 fn box_of(solid: Solid) -> Vector {
   space.Bounds.from_points(solid.mesh.vertices.map(vertex => vertex.position)).size()
@@ -15,7 +15,7 @@ fn box_of(solid: Solid) -> Vector {
 
 test "the hollow tube has its size, its wall and its volume" {
   set_time_limit(120s)
-  solid = grown(tube(), 35).solid_at(35, size: 41.0, wall: 1.0)
+  solid = grown(square_tube(), 35).solid_at(35, size: 41.0, wall: 1.0)
   box = box_of(solid)
   expect 11.0 <= box.x <= 11.2 and 11.0 <= box.y <= 11.2 and 41.0 <= box.z <= 41.2
   expect [4.5, 5.0, 5.5, -4.5, -5.5].all(x => holds(solid.mesh, vec3(x, 0.0, 0.0)))
@@ -25,8 +25,8 @@ test "the hollow tube has its size, its wall and its volume" {
 
 test "the filled tube has a flat lid, which has the color of the nearest wall" {
   set_time_limit(120s)
-  stripe = Pigment { color: Color.hex(0), glands: [Gland { place: 0.125, width: 0.25 }] }
-  recipe = Recipe { ..tube(), pigments: [stripe] }
+  stripe = Pigment { color: Color.hex(0), glands: [Gland { place: 0.625, width: 0.25 }] }
+  recipe = Recipe { ..square_tube(), pigments: [stripe] }
   solid = grown(recipe, 35).solid_at(35, size: 41.0, wall: 1.0, fill: :filled)
   expect holds(solid.mesh, vec3(0.0, 0.0, 0.0)) and holds(solid.mesh, vec3(0.0, 0.0, 20.45))
   expect not holds(solid.mesh, vec3(0.0, 0.0, 20.65)) and 4530.0 <= solid.volume <= 4720.0
@@ -61,8 +61,8 @@ test "a filled coil leaves the space between its turns empty" {
 test "the hollow behind a neck is filled just if the wall seals the neck" {
   set_time_limit(120s)
   (height, is_sealed) = each((-0.95, true), (-0.5, false))
-  ribs = Ribs { rhythm: Rhythm { period: 100, lasts: 9, start: 11 }, height }
-  solid = grown(Recipe { ..tube(), ribs: [ribs] }, 35).solid_at(35, size: 41.0, wall: 1.0)
+  recipe = Recipe { ..square_tube(), ribs: [neck(height)] }
+  solid = grown(recipe, 35).solid_at(35, size: 41.0, wall: 1.0)
   expect holds(solid.mesh, vec3(0.0, 0.0, -10.0)) == is_sealed
   expect not holds(solid.mesh, vec3(0.0, 0.0, 15.0))
 }
@@ -72,7 +72,7 @@ test "a neck that's just over two walls wide keeps its hollow empty" {
   recipe = Recipe {
     opening: Opening.ellipse(10.0, 10.0),
     growth: Growth { advance: 1.0, turn: each(0.0, 0.1, 0.3, 0.5, 0.7) },
-    ribs: [Ribs { rhythm: Rhythm { period: 100, lasts: 9, start: 11 }, height: -0.79 }],
+    ribs: [neck(-0.79)],
   }
 
   solid = grown(recipe, 35).solid_at(35, size: 41.0, wall: 1.0)
@@ -83,7 +83,7 @@ test "a solid has the colors and the steps of the surface, inside and out" {
   set_time_limit(120s)
   (white, black) = (Color.hex(0xffffff), Color.hex(0))
   pigment = Pigment { color: black, glands: [Gland { rhythm: Rhythm { period: 1, start: 18 } }] }
-  shell = grown(Recipe { ..tube(), color: white, pigments: [pigment] }, 35)
+  shell = grown(Recipe { ..square_tube(), color: white, pigments: [pigment] }, 35)
   mesh = shell.solid_at(35, size: 41.0, wall: 1.0).mesh
   expect mesh.vertices.all(vertex => vertex.position.z >= 0.0 or vertex.color == white)
   expect mesh.vertices.all(vertex => vertex.position.z <= 5.0 or vertex.color == black)
@@ -93,7 +93,7 @@ test "a solid has the colors and the steps of the surface, inside and out" {
 }
 
 test "a solid is the same however far the shell has grown since" {
-  var shell = grown(tube(), 6)
+  var shell = grown(square_tube(), 6)
   fill = each(Fill.all)
   solid = shell.solid_at(6, size: 8.0, wall: 2.0, fill: fill)
   expect shell.solid_at(each(7, -1, Int.max_value()), size: 8.0, wall: 2.0) fails :age_not_reached
@@ -124,7 +124,7 @@ test "age 0 gives a closed solid of just the tip" {
 }
 
 test "a size or a wall that's out of range is refused" {
-  shell = grown(tube(), 35)
+  shell = grown(square_tube(), 35)
   (nan, infinity) = (0.0 / 0.0, F64.infinity())
   for wall in [0.29, 0.299_999_999_999, 7.500_000_000_001, 7.6, 0.0, -1.0, nan, infinity] {
     expect shell.solid_at(35, 30.0, wall) fails :bad_wall
@@ -143,22 +143,20 @@ test "a size or a wall that's out of range is refused" {
 
 test "the thickest wall gives a solid, at the smallest size and the largest" {
   size = each(1.0, 30.0, 1000.0)
-  solid = grown(tube(), 35).solid_at(35, size, wall: size / 4.0, fill: each(Fill.all))
+  solid = grown(square_tube(), 35).solid_at(35, size, wall: size / 4.0, fill: each(Fill.all))
   expect flaw_of(solid.mesh) is none and size <= box_of(solid).z <= 1.05 * size
 }
 
-// A needle has few faces, even with a thin wall.
 test "the thinnest wall gives a solid, even if rounding leaves it just short" {
   (size, wall) = each((1.0, 0.01), (1.1, 0.011), (30.0, 0.3), (1000.0, 10.0))
-  needle =
-    grown(Recipe { opening: Opening.ellipse(1.0, 1.0, 3), growth: Growth { advance: 1e3 } }, 1)
-  expect size <= box_of(needle.solid_at(1, size, wall)).z <= size + 0.2 * wall
+  expect size <= box_of(grown(needle(), 1).solid_at(1, size, wall)).z <= size + 0.2 * wall
 }
 
 test "a tip that's too fine to have any faces is refused" {
   ribs = Ribs { rhythm: Rhythm { period: 9 }, height: -0.999_999_999_999 }
   spurts = Spurts { rhythm: Rhythm { period: 9 }, pace: 1.0, flare: -0.999_999_999_999_999_9 }
-  shell = grown(each(Recipe { ..tube(), ribs: [ribs] }, Recipe { ..tube(), spurts }), 3)
+  shell =
+    grown(each(Recipe { ..square_tube(), ribs: [ribs] }, Recipe { ..square_tube(), spurts }), 3)
   expect shell.solid_at(0, 7.0, 1.0, each(Fill.all)) fails :not_one_piece
   expect flaw_of(shell.solid_at(3, 7.0, 1.0).mesh) is none
 }

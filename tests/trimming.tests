@@ -1,15 +1,8 @@
 import vectors { vec2 }
 import ../shells { Growth, Opening, Recipe, Rhythm, Ribs, Spurts, grow }
-import ./helpers { rectangle }
 import ./model/triangles { area_vector, corners_of, distance_to }
 import ./model/trimming { judge }
-
-fn snail() -> Recipe {
-  Recipe {
-    opening: Opening.ellipse(2.0, 2.4, 7),
-    growth: Growth.coil(9, widening: 1.7, radius: 1.3, drop: 1.5),
-  }
-}
+import ./recipes { coarse_snail, rectangle }
 
 fn area_of_steps(recipe: Recipe, first: Size, last: Size) -> F64 {
   mesh = grow(recipe, last)
@@ -23,7 +16,10 @@ fn area_of_steps(recipe: Recipe, first: Size, last: Size) -> F64 {
 
 test "a snail loses just what's inside its older turns" {
   verdict = judge(
-    Recipe { ..snail(), growth: Growth { ..snail().growth, is_left_handed: each(false, true) } },
+    Recipe {
+      ..coarse_snail(),
+      growth: Growth { ..coarse_snail().growth, is_left_handed: each(false, true) },
+    },
     22,
   )
   expect verdict.intruding == 0 and verdict.missing == 0
@@ -33,7 +29,7 @@ test "a snail loses just what's inside its older turns" {
 test "a long shell is trimmed against turns that are many steps older" {
   steps = each(31, 64, 150)
   growth = Growth.coil(steps, widening: 1.7, radius: 1.3, drop: each(1.5, 0.0, -0.7))
-  verdict = judge(Recipe { ..snail(), growth }, steps * 2 + 20)
+  verdict = judge(Recipe { ..coarse_snail(), growth }, steps * 2 + 20)
   expect verdict.intruding == 0 and verdict.missing == 0 and verdict.trimmed > steps
 }
 
@@ -65,7 +61,7 @@ test "a long face is cut by each of the many small ones that it crosses" {
 test "a ribbed shell with a fine rim loses just what's inside its older turns" {
   set_time_limit(120s)
   ribs = [Ribs { rhythm: Rhythm { period: 2 }, height: 0.3 }]
-  verdict = judge(Recipe { ..snail(), opening: Opening.ellipse(2.0, 2.4, 500), ribs }, 20, 9)
+  verdict = judge(Recipe { ..coarse_snail(), opening: Opening.ellipse(2.0, 2.4, 500), ribs }, 20, 9)
   expect verdict.intruding == 0 and verdict.missing == 0 and verdict.trimmed > 500
 }
 
@@ -76,11 +72,15 @@ test "a shell is trimmed alike at any size" {
     growth: Growth.coil(9, widening: 1.7, radius: 1.3 * scale, drop: 1.5 * scale),
   }
 
-  expect judge(recipe, 22) == judge(snail(), 22)
+  expect judge(recipe, 22) == judge(coarse_snail(), 22)
 }
 
 test "turns that don't touch lose nothing" {
-  recipe = Recipe { ..snail(), growth: Growth.coil(9, widening: 1.1, radius: 2.0, drop: 4.0) }
+  recipe = Recipe {
+    ..coarse_snail(),
+    growth: Growth.coil(9, widening: 1.1, radius: 2.0, drop: 4.0),
+  }
+
   expect grow(recipe, 22).faces.size == 7 + 22 * 14
 }
 
@@ -123,13 +123,13 @@ test "a square tube that sinks by a quarter of its height shows just that much m
 }
 
 test "trimming leaves no vertex that no face uses" {
-  mesh = grow(snail(), 22)
+  mesh = grow(coarse_snail(), 22)
   expect Set.of(mesh.faces.flat_map(face => face.corners)).size == mesh.vertices.size
 }
 
 test "faces that meet at a point of a rim share its vertex, even if they're cut" {
-  vertices = grow(snail(), 22).vertices
-  for point in snail().rim_at(each(0..=22)) {
+  vertices = grow(coarse_snail(), 22).vertices
+  for point in coarse_snail().rim_at(each(0..=22)) {
     expect vertices.count(vertex => vertex.position == point) <= 1
   }
 }
