@@ -1,5 +1,5 @@
 import vectors { vec3 }
-import ./lattice { links, tetrahedra }
+import ./helpers { tetrahedron_radius }
 import ./mesh { Color, Face, Mesh, Vertex }
 import ./skin { clearance, height_error }
 import ./surface { Surface }
@@ -51,9 +51,7 @@ test "a slanted hole is kept clear, and moves no point that's a wall from it" {
 // The judge of holes only tries some. This is why the cord fits in any other. A face lies in a ball
 // around one of the lattice's tetrahedra, and its corners are all that far from the hole's line.
 test "no point of a face can be in the hole, and its side is within a tenth of a wall" {
-  corners = tetrahedra[each(0..6)].map(corner => links[corner].position())
-  middle = (corners[0] + corners[1] + corners[2] + corners[3]) / 4
-  radius = (corners[each(0..4)] - middle).length()
+  radius = tetrahedron_radius()
   error = height_error + clearance
   narrowest = 0.5
   expect ((narrowest + margin - error).powi(2) - radius.powi(2)).sqrt() > narrowest

@@ -1,4 +1,5 @@
 import vectors { vec3 }
+import ../tests/draws { Tenths, vector_of }
 import ./core { reach }
 import ./lattice { spacing }
 
@@ -19,12 +20,6 @@ test "a hollow that leads out stays empty" {
   field.lattice.each_node(node => {
     expect field.holds(node) == (drilled_ball(node.position(), 0.1) < 0.0)
   })
-}
-
-type Tenths = Int where -9 <= it <= 9
-
-fn vector_of(tenths: [Tenths; 3]) -> Vector {
-  vec3(F64(tenths[0]), F64(tenths[1]), F64(tenths[2])) / 10
 }
 
 // The way out is as tight as it can be, since there's shell all around it for three walls' length.

@@ -1,17 +1,12 @@
 import vectors { vec3 }
 import extra/space/shapes { closest_point_on_segment }
+import ../tests/draws { Tenths, vector_of }
 import ./field { Field }
-import ./lattice { tetrahedra }
+import ./helpers { tetrahedron_radius }
 import ./skin { Skin, clearance, height_error }
-
-type Tenths = Int where -9 <= it <= 9
 
 // Where a shape is on the lattice, and which way it lies.
 data Pose { place: [Tenths; 3], heading: [Tenths; 3] }
-
-fn vector_of(tenths: [Tenths; 3]) -> Vector {
-  vec3(F64(tenths[0]), F64(tenths[1]), F64(tenths[2])) / 10
-}
 
 // The shape is within 3.5 of the origin.
 fn Pose.hangs(self, height_at: fn(Vector) -> F64) -> Bool {
@@ -66,9 +61,7 @@ test "a part counts even if it's a single ball" (pose: Pose) {
 // A face lies in a ball around one of the lattice's tetrahedra, and its corners are all that far
 // from the ball's path.
 test "the ball only rolls where one that's nine tenths of a wall wide would clear the faces" {
-  corners = tetrahedra[each(0..6)].map(corner => links[corner].position())
-  middle = (corners[0] + corners[1] + corners[2] + corners[3]) / 4
-  radius = (corners[each(0..4)] - middle).length()
+  radius = tetrahedron_radius()
   room = Ball.rolling.radius
   expect (room.powi(2) - (spacing / 2.0).powi(2) - radius.powi(2)).sqrt() > 0.45
   expect room < reach - height_error - clearance and radius <= longest_push

@@ -1,9 +1,8 @@
 import math { tau }
+import ../tests/draws { Notch }
 import ./triangle { Piece, whole_piece }
 
 const tolerance = 1e-9
-
-type Notch = Int where 0 <= it <= 4
 
 // The side of a tall rib, around z. With no advance, it's flat.
 data Rib { advance: Notch, twist: Notch, is_square: Bool }

@@ -1,12 +1,10 @@
-import ./lattice { links, tetrahedra }
+import ./helpers { tetrahedron_radius }
 import ./skin { clearance, height_error }
 
 // The judge of walls only samples a solid. This is why the points between its samples are right
 // too.
 test "no point of a face can be under half a wall from the surface, or over a whole one" {
-  corners = tetrahedra[each(0..6)].map(corner => links[corner].position())
-  middle = (corners[0] + corners[1] + corners[2] + corners[3]) / 4
-  radius = (corners[each(0..4)] - middle).length()
+  radius = tetrahedron_radius()
   error = height_error + clearance
   expect ((reach - error).powi(2) - radius.powi(2)).sqrt() > 0.5
   expect reach + error <= 0.6 and reach + error + radius <= 1.0
@@ -15,7 +13,5 @@ test "no point of a face can be under half a wall from the surface, or over a wh
 // Each point along the middle of a way out is a wall from the surface. The nodes that are nearest
 // to those points are neighbors in turn, so the flood can follow them if none is in the solid.
 test "the flood can follow any way out that's over two walls wide" {
-  corners = tetrahedra[each(0..6)].map(corner => links[corner].position())
-  middle = (corners[0] + corners[1] + corners[2] + corners[3]) / 4
-  expect 1.0 - (corners[each(0..4)] - middle).length() > reach
+  expect 1.0 - tetrahedron_radius() > reach
 }

@@ -7,6 +7,7 @@ import ../shells {
   AtLeastOne, Color, Fill, Finite, Growth, Hole, Mesh, Opening, Pigment, Point, Positive, Recipe,
   Rhythm, Ribs, Shell, Solid, Spines, Spurts, StepsPerTurn, Vector, Waves, grow, to_stl,
 }
+import ./draws { Notch }
 import ./model/closed { flaw_of }
 import ./model/holes { hole_fault_of }
 import ./model/joints { has_hanging_part }
@@ -19,7 +20,6 @@ import ./model/walls { Order, wall_fault_of }
 import ./recipes { rectangle }
 
 type Outline = oval | square | wedge | crescent
-type Notch = Int where 0 <= it <= 4
 type Exponent = Int where -32 <= it <= 32
 
 data Dials {

@@ -1,5 +1,6 @@
 import vectors { vec2 }
 import ../shells { Color, Gland, Growth, Opening, Pigment, Recipe, Rhythm, Shell, Waves, grow }
+import ./draws { Notch }
 import ./model/looks { ring_colors }
 import ./model/stains { colors_of, levels }
 import ./recipes { round_tube }
@@ -148,8 +149,6 @@ fn has_model_colors(recipe: Recipe, last: Size) -> Bool {
 
   true
 }
-
-type Notch = Int where 0 <= it <= 4
 
 data GlandDials { place: Notch, width: Notch, copies: Notch, drift: Notch, rest: Notch }
 

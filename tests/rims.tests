@@ -2,10 +2,10 @@
 
 import vectors { vec2 }
 import ../shells { Growth, Opening, Point, Recipe, Rhythm, Ribs, Spines, Spurts, Vector }
+import ./draws { Notch }
 import ./model/rims { rims_of }
 import ./recipes { rectangle }
 
-type Notch = Int where 0 <= it <= 4
 type SignedNotch = Int where -4 <= it <= 4
 type Beats = (Notch, Notch, Notch)
 
