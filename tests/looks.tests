@@ -1,4 +1,4 @@
-import vectors { vec3 }
+import vectors { vec2, vec3 }
 import ../shells { Color, Gland, Growth, Opening, Pigment, Recipe, Rhythm, Ribs, Spurts, grow }
 import ./model/looks { looks_of }
 import ./model/triangles { area_vector, corners_of }
@@ -24,6 +24,25 @@ test "a cut face has the winding, the normals and the colors of the face that it
 
   looks = looks_of(recipe, 25)
   expect looks.faults == [] and looks.whole > 100 and looks.cut > 100
+}
+
+test "the judge tells the tip from a rim point that's right in front of it" {
+  (white, black) = (Color.hex(0xffffff), Color.hex(0))
+  recipe = Recipe {
+    opening: Opening.polygon([vec2(0.0, 0.0), vec2(4.0, 1.0), vec2(0.0, 2.0), vec2(2.0, 1.0)], 3),
+    growth: Growth { advance: 1.0 },
+    color: white,
+    pigments: [Pigment { color: black, glands: [Gland {}] }],
+  }
+
+  vertices = grow(recipe, 0).vertices
+  rim = vertices.filter(vertex => vertex.position.z == 0.0)
+  expect vertices.size == 5 and rim.size == 4 and rim.all(vertex => vertex.color == black)
+  expect rim.any(vertex => vertex.position == vec3(0.0, 0.0, 0.0))
+  expect vertices.any(vertex => vertex.position.z < 0.0 and vertex.color == white)
+
+  looks = looks_of(recipe, 0)
+  expect looks.faults == [] and looks.whole == 4
 }
 
 // These next tests take what to expect from the shape, and not from how a normal is worked out.

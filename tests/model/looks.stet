@@ -55,7 +55,9 @@ pub fn ring_colors(recipe: Recipe, last: Size) -> List<List<Color>> {
     tube.grow_to(step)
     newest = tube.vertices().last_items(opening.points.size + if step == 0 { 1 } else { 0 })
     rings.push(opening.points.map(point => {
-      vertex = newest.min_by(vertex => (vertex.position.xy() - point).length_squared())
+      // The tip is right behind a point at the drawing's middle, so z has to count too.
+      position = vec3(point.x, point.y, F64(step) * growth.advance)
+      vertex = newest.min_by(vertex => (vertex.position - position).length_squared())
       vertex?.color else panic("a ring has vertices")
     }))
   }
