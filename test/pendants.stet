@@ -1,16 +1,12 @@
 // Drills each adult specimen, and checks its hole and its STL file.
 
-import shells { Fill, Hole, Shell, Solid }
+import shells { Fill, Hole, Solid }
 import specimens { Specimen }
 import vectors { vec3 }
 import ../tests/model/checksum { summary_of }
-import ../tests/model/closed { flaw_of, holds, volume_of }
+import ../tests/model/closed { holds }
 import ../tests/model/holes { hole_fault_of }
-import ../tests/model/stl { read_stl }
-import ../tests/model/walls { Order, wall_fault_of }
-
-// The model of the wall is slow, so it judges one face in this many.
-const stride = 101
+import ../tests/model/prints { Print }
 
 // It's about 4 mm back from the snail's lip, as in README.md.
 const cord_hole = Hole { from: vec3(5.3, -2.2, 11.0), to: vec3(7.5, -2.2, 14.4), width: 2.0 }
@@ -46,23 +42,13 @@ fn main() -> u8 {
 }
 
 fn fault_of(specimen: Specimen, fill: Fill, hole: Hole) -> Str? {
-  (recipe, age) = (specimen.recipe(), specimen.adult_age)
-  order = Order { recipe, age, size: 30.0, wall: 0.8, fill, hole }
-  var shell = Shell(recipe)
-  shell.grow_to(age)
-  start = Clock.monotonic()
-  solid = shell.solid_at(age, order.size, order.wall, fill, hole)
-  if Clock.monotonic() - start >= 10s { return "it took ten seconds" }
-  if solid.mesh.faces.size >= 1_000_000 { return "it has a million faces" }
+  print = Print.of_specimen(specimen, fill, hole)
+  if print.specimen_fault() is some(fault) { return fault }
 
-  printed = read_stl(shells.to_stl(solid.mesh))
-  if flaw_of(printed) is some(flaw) { return flaw.name }
-  if (volume_of(printed) / solid.volume - 1.0).abs() > 1e-3 { return "the file has another volume" }
-  if wall_fault_of(order, solid, stride) is some(fault) { return fault.name }
-
-  undrilled = shell.solid_at(age, order.size, order.wall, fill)
-  if hole == cord_hole and not is_pendant(solid, undrilled) { return "it has the wrong hole" }
-  hole_fault_of(hole, order.wall, undrilled.mesh, solid.mesh)?.name
+  order = print.order
+  undrilled = print.shell.solid_at(order.age, order.size, order.wall, fill)
+  if hole == cord_hole and not is_pendant(print.solid, undrilled) { return "it has the wrong hole" }
+  hole_fault_of(hole, order.wall, undrilled.mesh, print.solid.mesh)?.name
 }
 
 fn is_pendant(solid: Solid, undrilled: Solid) -> Bool {

@@ -15,12 +15,7 @@ pub fn sheet_of(take triangles: List<Triangle>) -> Sheet {
 }
 
 pub fn Sheet.nearest(self, point: Vector) -> Vector {
-  found = @tree.nearest(point, F64.infinity(), i => {
-    [a, b, c] = @triangles[i]
-    closest_point_on_triangle(point, a, b, c)
-  })
-
-  found?.point else panic("a sheet has triangles")
+  @nearest_within(point, F64.infinity())?.point else panic("a sheet has triangles")
 }
 
 pub fn Sheet.all_nearest(self, point: Vector, tie: F64) -> List<Int> {
@@ -34,12 +29,14 @@ pub fn Sheet.distance_to(self, point: Vector) -> F64 { (@nearest(point) - point)
 
 // Returns `limit` if the sheet is farther than that, which is much quicker to find.
 pub fn Sheet.distance_up_to(self, point: Vector, limit: F64) -> F64 {
-  found = @tree.nearest(point, limit, i => {
+  @nearest_within(point, limit)?.distance else limit
+}
+
+fn Sheet.nearest_within(self, point: Vector, limit: F64) -> bvh.NearestItem? {
+  @tree.nearest(point, limit, i => {
     [a, b, c] = @triangles[i]
     closest_point_on_triangle(point, a, b, c)
   })
-
-  found?.distance else limit
 }
 
 // Returns how far a ray goes before it hits a triangle, and the way that that one faces.

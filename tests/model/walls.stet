@@ -9,6 +9,7 @@ import ./closed { holds, volume_of }
 import ./holes { gap_to }
 import ./rims { rims_of }
 import ./sheets { Sheet, sheet_of }
+import ./stains { levels }
 import ./triangles { Triangle, area_vector, corners_of, samples_of }
 import ./trimming { Slab, slabs_of }
 
@@ -132,13 +133,9 @@ fn has_color_of(vertex: Vertex, shell: Mesh, source: Face) -> Bool {
   var blend = Vector.zero(), total = 0.0
   for i, corner in source.corners {
     share = area_vector([point, t[(i + 1) % 3], t[(i + 2) % 3]]).length()
-    blend += levels_of(shell.vertices[corner]) * share
+    blend += levels(shell.vertices[corner].color) * share
     total += share
   }
 
-  (blend / total - levels_of(vertex)).max_abs_component() <= 0.501
-}
-
-fn levels_of(vertex: Vertex) -> Vector {
-  vec3(F64(vertex.color.red), F64(vertex.color.green), F64(vertex.color.blue))
+  (blend / total - levels(vertex.color)).max_abs_component() <= 0.501
 }
