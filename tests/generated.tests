@@ -8,8 +8,8 @@ import ../shells {
   Rhythm, Ribs, Shell, Solid, Spines, Spurts, StepsPerTurn, Vector, Waves, grow, to_stl,
 }
 import ./draws { Notch }
+import ./helpers { expect_good_hole, is_sound, solid_for }
 import ./model/closed { flaw_of }
-import ./model/holes { hole_fault_of }
 import ./model/joints { has_hanging_part }
 import ./model/looks { looks_of }
 import ./model/rims { tip_of }
@@ -73,12 +73,6 @@ fn small_recipe(dials: Dials) -> Recipe {
       Pigment { color: Color.hex(0), waves: Waves { chance: 0.2 }, spread: 0.5, fade: 0.2 },
     ],
   }
-}
-
-fn is_sound(mesh: Mesh) -> Bool {
-  mesh.vertices.all(
-    vertex => vertex.position.to_f32().is_finite() and vertex.normal.length().is_near(1.0, 1e-9)
-  ) and mesh.faces.all(face => face.corners.all(corner => corner < mesh.vertices.size))
 }
 
 test "a small shell loses just what's inside its older turns" (dials: Dials) {
@@ -145,26 +139,6 @@ test "each step of a small shell has the mirrored surface of the other hand's" (
     expect (area - left_area).abs() <= 1e-6 * (1.0 + area)
     expect is_mirrored(facing, left_facing) and is_mirrored(weight, left_weight)
   }
-}
-
-test "a twisted band that folds over at the pillar is trimmed like any other" {
-  dials = Dials {
-    outline: :square,
-    is_clockwise: false,
-    is_left_handed: false,
-    steps_per_turn: 0,
-    widening: 0,
-    radius: 0,
-    drop: 2,
-    twist: 1,
-    rib: 0,
-    spine: 0,
-    spine_place: 0,
-    has_spurts: true,
-  }
-
-  verdict = judge(small_recipe(dials), 14)
-  expect verdict.intruding == 0 and verdict.missing == 0
 }
 
 test "a small shell only ever adds to its mesh" (dials: Dials) {
@@ -241,12 +215,6 @@ type Age = Int where 0 <= it <= 14
 
 type SizeInWalls = Int where 4 <= it <= 14
 
-fn solid_for(order: Order) -> Solid {
-  var shell = Shell(order.recipe)
-  shell.grow_to(order.age + 1)
-  shell.solid_at(order.age, order.size, order.wall, order.fill, order.hole)
-}
-
 test "a small shell's solid is closed, and has the wall, colors and steps that it should" (
   dials: Dials,
   age: Age,
@@ -276,14 +244,6 @@ fn Aim.hole_in(self, solid: Solid, size: F64, wall: F64) -> Hole {
     ),
     width: min(wall * (1.0 + 0.5 * F64(@width)), size / 4.0),
   }
-}
-
-fn expect_good_hole(order: Order, undrilled: Solid) {
-  solid = solid_for(order)
-  expect is_sound(solid.mesh) and flaw_of(read_stl(to_stl(solid.mesh))) is none
-  expect order.hole is some(hole)
-    and hole_fault_of(hole, order.wall, undrilled.mesh, solid.mesh) is none
-  expect wall_fault_of(order, solid, 3) is none
 }
 
 test "a hole in a small shell can't be made, or is clear and leaves the rest as it was" (
@@ -327,53 +287,6 @@ test "a ring that's cut open is refused, or has no part that hangs by a thin joi
   }
 
   if shortfall <= 0 and drop == 0 { expect solid is not none }
-}
-
-test "a hole that comes out in a crease leaves no thin spur there" {
-  dials = Dials {
-    outline: :wedge,
-    is_clockwise: true,
-    is_left_handed: true,
-    steps_per_turn: 4,
-    widening: 1,
-    radius: 3,
-    drop: 1,
-    twist: 1,
-    rib: 1,
-    spine: 0,
-    spine_place: 3,
-    has_spurts: false,
-  }
-
-  plain = Order { recipe: small_recipe(dials), age: 12, size: 7.0, wall: 0.7, fill: :filled }
-  hole = Hole {
-    from: vec3(-0.4037, 1.4537, 0.1412),
-    to: vec3(-0.4037, -2.0463, 0.1412),
-    width: 1.05,
-  }
-
-  expect_good_hole(Order { ..plain, hole }, solid_for(plain))
-}
-
-test "a hole is refused if rounding its edge would open a crease that's over a wall away" {
-  dials = Dials {
-    outline: :square,
-    is_clockwise: true,
-    is_left_handed: true,
-    steps_per_turn: 2,
-    widening: 3,
-    radius: 1,
-    drop: 3,
-    twist: 1,
-    rib: 1,
-    spine: 0,
-    spine_place: 3,
-    has_spurts: true,
-  }
-
-  hole = Hole { from: vec3(2.2508, -4.0784, 1.3758), to: vec3(0.3841, -2.2117, 2.3091), width: 1.4 }
-  order = Order { recipe: small_recipe(dials), age: 1, size: 10.5, wall: 0.7, fill: :hollow, hole }
-  expect solid_for(order) fails :hole_leaves_thin_part
 }
 
 test "a wild shell is refused or gives a solid that prints" (

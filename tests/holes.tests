@@ -1,10 +1,14 @@
-import vectors { vec3 }
-import ../shells { Color, Fill, Gland, Growth, Hole, Opening, Pigment, Recipe, Rhythm, Solid }
-import ./helpers { grown }
+import vectors { vec2, vec3 }
+import ../shells {
+  Color, Fill, Gland, Growth, Hole, Opening, Pigment, Point, Recipe, Rhythm, Ribs, Solid, Spurts,
+  Waves,
+}
+import ./helpers { expect_good_hole, grown, solid_for }
 import ./model/closed { flaw_of, holds }
 import ./model/holes { HoleFault, hole_fault_of }
 import ./model/triangles { corners_of }
-import ./recipes { neck, needle, square_tube }
+import ./model/walls { Order }
+import ./recipes { neck, needle, rectangle, square_tube }
 
 type Place = (F64, F64, F64)
 
@@ -202,6 +206,35 @@ test "a slanted hole is made, unless it's so near to flat that it leaves a feath
   slanted = hole(1.0, (5.0 - x, 0.0, 8.0 - y), (5.0 + x, 0.0, 8.0 + y))
   solid: Solid? = solid_of(square_tube(), :hollow, slanted) catch :hole_leaves_thin_part { none }
   expect (solid is not none) == is_made
+}
+
+// A coarse, ribbed and twisted coil, whose solid is full of creases.
+fn creased(corners: [Point], coil: Growth) -> Recipe {
+  Recipe {
+    opening: Opening.polygon(corners, 3),
+    growth: Growth { ..coil, twist: 7.5, is_left_handed: true },
+    ribs: [Ribs { rhythm: Rhythm { period: 2 }, height: 0.125 }],
+    pigments: [
+      Pigment { color: Color.hex(0), waves: Waves { chance: 0.2 }, spread: 0.5, fade: 0.2 },
+    ],
+  }
+}
+
+test "a hole that comes out in a crease leaves no thin spur there" {
+  wedge = [vec2(0.0, 2.0), vec2(3.0, 2.0), vec2(0.0, 0.0)]
+  recipe = creased(wedge, Growth.coil(9, widening: 1.5, radius: 2.0, drop: 0.5))
+  plain = Order { recipe, age: 12, size: 7.0, wall: 0.7, fill: :filled }
+  drilled = hole(1.05, (-0.4037, 1.4537, 0.1412), (-0.4037, -2.0463, 0.1412))
+  expect_good_hole(Order { ..plain, hole: drilled }, solid_for(plain))
+}
+
+test "a hole is refused if rounding its edge would open a crease that's over a wall away" {
+  coil = Growth.coil(7, widening: 2.5, radius: 1.0, drop: 1.5)
+  spurts = Spurts { rhythm: Rhythm { period: 3, start: 1 }, pace: 1.2, flare: 0.25 }
+  recipe = Recipe { ..creased(rectangle(2.0, 2.0).reversed(), coil), spurts }
+  drilled = hole(1.4, (2.2508, -4.0784, 1.3758), (0.3841, -2.2117, 2.3091))
+  order = Order { recipe, age: 1, size: 10.5, wall: 0.7, fill: :hollow, hole: drilled }
+  expect solid_for(order) fails :hole_leaves_thin_part
 }
 
 test "the judge sees a hole that's narrower or wider than it should be" {

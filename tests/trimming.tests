@@ -165,3 +165,14 @@ test "a face whose middle is right under an older rim stays" {
 
   expect judge(recipe, 6).missing == 0
 }
+
+test "a twisted band that folds over at the pillar is trimmed like any other" {
+  recipe = Recipe {
+    opening: Opening.polygon(rectangle(2.0, 2.0), 3),
+    growth: Growth { ..Growth.coil(5, widening: 1.0, radius: 0.5, drop: 1.0), twist: 7.5 },
+    spurts: Spurts { rhythm: Rhythm { period: 3, start: 1 }, pace: 1.2, flare: 0.25 },
+  }
+
+  verdict = judge(recipe, 14)
+  expect verdict.intruding == 0 and verdict.missing == 0
+}
