@@ -101,13 +101,10 @@ fn Drill.height_at(self, point: Vector) -> F64 { height_over(@center_for(point),
 
 // Pushes a ball away from the hole and the skin by turns. Returns its center once it fits.
 fn edge_center_near(start: Vector, hole: Hole, undrilled: Body) -> Vector? {
-  settled = try undrilled.settle(
-    :rounding,
-    try hole.push_out(start, keep_out),
-    (center, touched) => {
-      hole.push_out(touched + (try (center - touched).normalize()) * reach, keep_out)
-    },
-  )
+  first = try hole.push_out(start, keep_out)
+  settled = try undrilled.settle(:rounding, first, (center, touched) => {
+    hole.push_out(touched + (try (center - touched).normalize()) * reach, keep_out)
+  })
 
   // The hole may have pushed it right out through the skin.
   if undrilled.holds(settled) { settled } else { none }

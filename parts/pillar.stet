@@ -21,7 +21,7 @@ internal fn pillar_at(growth: Growth, spurts: Spurts?, step: Size) -> F64 {
 }
 
 // It's the same in every step, so a shell that widens slowly has an even pillar through its spurts.
-// To be safe in the longest step, it allows for all that that one widens by. So by itself, it would
+// To be safe in all of them, it allows for the widening of the longest step. So by itself, it would
 // press a shell that widens quickly far too soon.
 fn even_pillar(growth: Growth, spurts: Spurts?) -> F64 {
   widening = growth.widening.pow(fastest_pace(spurts))
